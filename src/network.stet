@@ -1,0 +1,114 @@
+// A network as its file describes it: nodes, the links between them, and the routes that messages
+// follow. Each node is one forwarding thread of the program that's being prototyped.
+
+// A position in `Network.names`.
+pub type Node = u32
+
+// A position in `Network.channels`.
+pub type ChannelId = u32
+
+// How many messages a buffer has slots for.
+pub type Capacity = u32 where it >= 1
+
+// One direction of a link. Each has a buffer of its own.
+pub data Channel { from: Node, to: Node, capacity: Capacity }
+
+pub data Route { hops: List<ChannelId>, destination: Node, line: Int } where hops.size >= 1
+
+pub type Network {
+  pub readonly names: List<Text> = [],
+  pub readonly channels: List<Channel> = [],
+  pub readonly routes: List<Route> = [],
+}
+
+pub fn Network.slot_count(self) -> Int { @channels.sum(channel => Int(channel.capacity)) }
+
+pub fn Network.hop_name(self, from: Node, to: Node) -> Text { "{@names[from]}->{@names[to]}" }
+
+pub fn Network.channel_name(self, id: ChannelId) -> Text {
+  @hop_name(@channels[id].from, @channels[id].to)
+}
+
+pub data Invalid { message: Text }
+
+fn invalid(line: Int, problem: Str) -> Invalid { Invalid { message: "line {line}: {problem}" } }
+
+type Builder {
+  network: Network = Network {},
+  nodes: Map<Text, Node> = Map(),
+  channels: Map<(Node, Node), ChannelId> = Map(),
+}
+
+fn Builder.find_or_add_node(edit self, name: Str, line: Int) -> Node {
+  if @nodes.get(name) is some(node) { return node }
+  for character in name.chars {
+    if character.is_unsafe_to_print() { fail invalid(line, "a name has a control character") }
+  }
+
+  node = Node(@network.names.size)
+  @network.names.push(name)
+  @nodes[name] = node
+  node
+}
+
+fn parse_capacity(word: Str) -> Capacity? { Capacity.of(try word.to_u64()) }
+
+fn Builder.add_link(edit self, first: Str, second: Str, slots: Str, line: Int) {
+  capacity = parse_capacity(slots)
+    else fail invalid(line, "a capacity has to be a whole number from 1 to {u32.max_value()}")
+  a = @find_or_add_node(first, line)
+  b = @find_or_add_node(second, line)
+  if a == b { fail invalid(line, "{first} can't be linked to itself") }
+  if @channels.has((a, b)) {
+    fail invalid(line, "{first} and {second} are already linked")
+  }
+
+  for (from, to) in [(a, b), (b, a)] {
+    @channels[(from, to)] = ChannelId(@network.channels.size)
+    @network.channels.push(Channel { from, to, capacity })
+  }
+}
+
+fn Builder.linked_node(self, name: Str, line: Int) -> Node {
+  @nodes.get(name) else fail invalid(line, "no link above this line mentions {name}")
+}
+
+fn Builder.add_route(edit self, stops: [Str], line: Int) {
+  require stops.size >= 2
+
+  var at = @linked_node(stops[0], line), hops = List<ChannelId>()
+  destination = @linked_node(stops[stops.size - 1], line)
+  for i in 1..stops.size {
+    next = @linked_node(stops[i], line)
+    channel = @channels.get((at, next))
+      else fail invalid(line, "no link above this line joins {stops[i - 1]} and {stops[i]}")
+    if next == destination and i < stops.size - 1 {
+      fail invalid(line, "the route passes through its own destination, {stops[i]}")
+    }
+
+    hops.push(channel)
+    at = next
+  }
+
+  @network.routes.push(Route { hops, destination, line })
+}
+
+pub fn parse(input: [u8]) -> Network {
+  var builder = Builder {}, line = 0
+  for bytes in input.split('\n') {
+    line += 1
+    text = bytes.cut('#').0.utf8() else fail invalid(line, "it isn't UTF-8")
+    words = text.trim_prefix("\u{feff}").words().list()
+    match words {
+      [] => {}
+      ["link", first, second] => builder.add_link(first, second, "1", line)
+      ["link", first, second, slots] => builder.add_link(first, second, slots, line)
+      ["route", _, _, ..] => builder.add_route(words[1..], line)
+      else => fail invalid(line, "expected `link NODE NODE [CAPACITY]` or `route NODE NODE...`")
+    }
+  }
+
+  // An empty input more likely comes from a broken generator than from a safe network.
+  if builder.network.routes.is_empty() { fail Invalid { message: "there are no routes" } }
+  builder.network
+}

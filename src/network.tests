@@ -1,0 +1,41 @@
+test "a link makes a channel each way, and a route follows them" {
+  network = parse("\u{feff}# A chain\r\nlink a b\r\n\n  link\tb c 3 # wide\nroute c b a")
+  expect network.names == ["a", "b", "c"]
+  expect network.channels.map(channel => Int(channel.capacity)) == [1, 1, 3, 3]
+  expect network.slot_count() == 8
+  expect network.routes == [Route { hops: [3, 1], destination: 0, line: 5 }]
+  expect network.channel_name(3) == "c->b" and network.channel_name(1) == "b->a"
+}
+
+test "a route may return to its source, or visit a node twice" {
+  network = parse("link a b\nlink b c\nroute a b a\nroute a b a b c")
+  expect network.routes[0].hops == [0, 1] and network.routes[1].hops == [0, 1, 0, 2]
+}
+
+fn refusal(third_line: [u8]) -> Text {
+  _ = parse(concat(["link a b\nlink b c\n", third_line])) catch e { return e.message }
+  "accepted"
+}
+
+test refusal {
+  ""              => "there are no routes"
+  "link d d"      => "line 3: d can't be linked to itself"
+  "link b a 2"    => "line 3: b and a are already linked"
+  "link a \u{1b}" => "line 3: a name has a control character"
+  "route a d"     => "line 3: no link above this line mentions d"
+  "route a c"     => "line 3: no link above this line joins a and c"
+  "route a a"     => "line 3: no link above this line joins a and a"
+  "route a b c b" => "line 3: the route passes through its own destination, b"
+  [0xff]          => "line 3: it isn't UTF-8"
+}
+
+test "a capacity out of range is refused" {
+  slots = each("0", "-1", "1.5", "c", "4294967296", "99999999999999999999")
+  expect refusal("link a c {slots}")
+    == "line 3: a capacity has to be a whole number from 1 to 4294967295"
+}
+
+test "a line of any other shape is refused" {
+  expect refusal(each("link a", "link a c 1 1", "route a", "node a"))
+    == "line 3: expected `link NODE NODE [CAPACITY]` or `route NODE NODE...`"
+}
