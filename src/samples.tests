@@ -1,0 +1,59 @@
+// Networks for the tests of several modules.
+import random
+import ./network { Network }
+
+// Three nodes, each of which sends the long way round to the one before it.
+pub const triangle: Str = "link a b\nlink b c\nlink c a\nroute a b c\nroute b c a\nroute c a b\n"
+
+// Makes a network of up to `max_nodes` whose routes are random walks, linked as they go. Few walks
+// tend to be free of cycles or to lie apart, and many tend to tangle.
+pub fn random_network(seed: u32, max_nodes: Int) -> Network {
+  var rng = random.new(seed), text = "", links = Set<(Int, Int)>()
+  node_count = rng.between(2, max_nodes)
+  for _ in 0..rng.between(1, 3 * node_count) {
+    var stops: List<Int> = [rng.below(node_count)]
+    for _ in 0..rng.between(1, 6) {
+      stride = rng.choice([1, 1, 1, -1, -1, 2, 5]) else panic("there are strides")
+      next = (stops[stops.size - 1] + stride).floor_mod(node_count)
+      if next != stops[stops.size - 1] { stops.push(next) }
+    }
+
+    if stops.size == 1 { stops.push((stops[0] + 1) % node_count) }
+    while stops[1..stops.size - 1].has(stops[stops.size - 1]) { _ = stops.pop() }
+    for i in 1..stops.size {
+      (a, b) = (min(stops[i - 1], stops[i]), max(stops[i - 1], stops[i]))
+      if links.add((a, b)) {
+        text.add("link n{a} n{b} {if rng.chance(0.8) { 1 } else { 2 }}\n")
+      }
+    }
+
+    text.add("route {stops.map(stop => "n{stop}").join(" ")}\n")
+  }
+
+  network.parse(text)
+}
+
+// A plain version of the dependency graph: whether a route takes these two channels in a row.
+pub fn waits_directly(network: Network, held: Int, wanted: Int) -> Bool {
+  for route in network.routes {
+    for i in 1..route.hops.size {
+      if route.hops[i - 1] == held and route.hops[i] == wanted { return true }
+    }
+  }
+
+  false
+}
+
+// Item [a][b] is whether a chain of one or more waits leads from channel a to channel b.
+pub fn wait_chains(network: Network) -> List<List<Bool>> {
+  size = network.channels.size
+  var chains = List.filled_by(size, a => List.filled_by(size, b => waits_directly(network, a, b)))
+  for via in 0..size {
+    for a in 0..size {
+      if not chains[a][via] { continue }
+      for b in 0..size { chains[a][b] = chains[a][b] or chains[via][b] }
+    }
+  }
+
+  chains
+}
