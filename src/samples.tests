@@ -5,6 +5,17 @@ import ./network { Network }
 // Three nodes, each of which sends the long way round to the one before it.
 pub const triangle: Str = "link a b\nlink b c\nlink c a\nroute a b c\nroute b c a\nroute c a b\n"
 
+// A ring in which every node sends `reach` hops clockwise.
+pub fn ring(size: Int, reach: Size) -> Text {
+  var text = ""
+  for node in 0..size { text.add("link n{node} n{(node + 1) % size}\n") }
+  for node in 0..size {
+    text.add("route {List.filled_by(reach + 1, hop => "n{(node + hop) % size}").join(" ")}\n")
+  }
+
+  text
+}
+
 // Makes a network of up to `max_nodes` whose routes are random walks, linked as they go. Few walks
 // tend to be free of cycles or to lie apart, and many tend to tangle.
 pub fn random_network(seed: u32, max_nodes: Int) -> Network {

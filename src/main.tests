@@ -1,0 +1,66 @@
+// These tests run the real main on a simulated machine.
+import server/scenarios { CommandResult, run_command }
+import ./samples
+
+const chain: Str = "link a b\nlink b c 2 # wide\nroute a b c\nroute c b\n"
+
+fn with_tool(scene: fn()) {
+  scenarios.run(
+    main,
+    autostart: false,
+    files: [("triangle", samples.triangle), ("chain", chain)],
+    scene,
+  )
+}
+
+const triangle_report: Str = """
+  Network: 3 nodes, 6 buffers with 6 slots, 3 routes
+
+  Dependencies: 3
+    a->b  waits on  b->c  (route on line 4)  in a cycle
+    b->c  waits on  c->a  (route on line 5)  in a cycle
+    c->a  waits on  a->b  (route on line 6)  in a cycle
+
+  Dangerous cycles: in 1 group of buffers
+    A cycle of 3, among 3 that wait on each other:
+      a->b  waits on  b->c  (route on line 4)
+      b->c  waits on  c->a  (route on line 5)
+      c->a  waits on  a->b  (route on line 6)
+
+  """
+
+const chain_report: Str = """
+  Network: 3 nodes, 4 buffers with 6 slots, 2 routes
+
+  Dependencies: 1
+    a->b  waits on  b->c  (route on line 3)
+
+  Dangerous cycles: none
+
+  """
+
+test "check exits with 1 only if there's a cycle" with scenarios {
+  with_tool(() => {
+    expect run_command("check triangle") == CommandResult { exit_code: 1, stdout: triangle_report }
+    expect run_command("check chain") == CommandResult { stdout: chain_report }
+    expect run_command("check -", input: chain) == CommandResult { stdout: chain_report }
+  })
+}
+
+test "long lists are shortened, unless --all is given" with scenarios {
+  with_tool(() => {
+    brief = run_command("check -", input: samples.ring(13, 2)).stdout
+    expect brief.count("waits on") == 24 and brief.count("... and 1 more wait ") == 2
+    full = run_command("check - --all", input: samples.ring(13, 2)).stdout
+    expect full.count("waits on") == 26 and not full.contains("...")
+  })
+}
+
+test "bad input exits with 2" with scenarios {
+  with_tool(() => {
+    expect run_command("check x")
+      == CommandResult { exit_code: 2, stderr: "gridlock: \"x\": no such file or folder\n" }
+    expect run_command("check -", input: "link a a")
+      == CommandResult { exit_code: 2, stderr: "gridlock: line 1: a can't be linked to itself\n" }
+  })
+}
