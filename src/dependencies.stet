@@ -46,10 +46,13 @@ pub fn Dependencies.is_on_cycle(self, wait: Wait) -> Bool {
   @levels[wait.wanted] == @levels[wait.held]
 }
 
+pub spec fn Dependencies.level(self, channel: ChannelId) -> Int { Int(@levels.get(channel) else 0) }
+
 // Whether one of the route's own waits is on a cycle.
 pub fn Dependencies.is_dangerous(self, route: Route) -> Bool {
-  claim result
-    == any hop in 1..route.hops.size { @levels[route.hops[hop]] >= @levels[route.hops[hop - 1]] }
+  claim if not result {
+    every hop in 1..route.hops.size { @level(route.hops[hop]) < @level(route.hops[hop - 1]) }
+  }
 
   for hop in 1..route.hops.size {
     if @levels[route.hops[hop]] >= @levels[route.hops[hop - 1]] { return true }
