@@ -1,0 +1,54 @@
+import ./dependencies { Dependencies }
+import ./samples
+
+fn escapes_for(sample: Network) -> Escapes {
+  graph = Dependencies(sample)
+  Escapes(sample, sample.routes.map(route => graph.is_dangerous(route)))
+}
+
+fn lane_names(text: Str) -> List<Text> {
+  sample = network.parse(text)
+  escapes_for(sample).lanes.map(lane => sample.hop_name(lane.from, lane.to)).sorted()
+}
+
+test "a ring gets lanes on all of its links but one" {
+  expect lane_names(samples.triangle) == ["a->b", "a->c", "b->a", "c->a"]
+}
+
+test "routes that only feed a cycle, or leave it, add no lanes" {
+  spurs = "link x a\nlink y x\nroute y x a b\nroute c a x y\nroute a c b\n"
+  expect lane_names(samples.triangle + spurs) == lane_names(samples.triangle)
+}
+
+test "the worst detour in a ring goes all the way back round" {
+  detours = escapes_for(network.parse(samples.ring(9, 2))).detours
+  expect (detours.point_count, detours.longer_count, detours.most_extra_hops) == (9, 1, 7)
+}
+
+test "the lanes are exactly those on the paths from routes that are in a cycle" (seed: u32) {
+  sample = samples.random_network(seed, 12)
+  chains = samples.wait_chains(sample)
+  escapes = escapes_for(sample)
+  var needed = Set<Lane>(), extra_hops = List<Int>(), links = Set<(Node, Node)>()
+  for route in sample.routes {
+    later_hops = List.filled_by(route.hops.size - 1, i => i + 1)
+    if not later_hops.any(i => chains[route.hops[i]][route.hops[i - 1]]) { continue }
+    for i in later_hops {
+      path = escapes.forest.path(sample.channels[route.hops[i - 1]].to, route.destination)
+      needed.extend(path)
+      extra_hops.push(i + path.size - route.hops.size)
+      links.add((sample.channels[route.hops[i]].from, sample.channels[route.hops[i]].to))
+    }
+  }
+
+  expect Set.of(escapes.lanes) == needed and escapes.lanes.size == needed.size
+  expect escapes.lanes.size <= 2 * (sample.names.size - 1)
+  for position, lane in escapes.lanes {
+    expect escapes.position(lane) == position
+    expect links.has((lane.from, lane.to)) or links.has((lane.to, lane.from))
+  }
+
+  expect escapes.detours.point_count == extra_hops.size
+  expect escapes.detours.longer_count == extra_hops.count(extra => extra > 0)
+  expect escapes.detours.most_extra_hops == max(extra_hops.max() else 0, 0)
+}
