@@ -1,8 +1,8 @@
 import cli
 import io
 import system
-import ./dependencies { Dependencies }
-import ./network { Network }
+import ./network
+import ./plan { Plan }
 import ./report { Detail }
 
 // Checks a network of forwarding threads for circular buffer waits. FILE, or - for standard input,
@@ -13,7 +13,7 @@ data Options {
 }
 
 type Command =
-  | check(file: cli.FileOrDash)  // show the dependencies and their cycles
+  | check(file: cli.FileOrDash)  // show dependencies, cycles, escape lanes and detours
 
 Options is cli.Cli { command as "COMMAND" }
 
@@ -25,12 +25,9 @@ table Verdict | exit_code: u8 {
 const bad_input_code: u8 = 2
 const lost_output_code: u8 = 3
 
-fn check(given: Network, detail: Detail) -> Verdict {
-  graph = Dependencies(given)
-  io.write_stdout(
-    report.summary(given) + report.waits(given, graph, detail) + report.cycles(given, graph, detail)
-  )
-  if graph.waits.any(wait => graph.is_on_cycle(wait)) { :dangerous } else { :safe }
+fn check(plan: Plan, detail: Detail) -> Verdict {
+  io.write_stdout(report.analysis(plan, detail) + report.remedy(plan, detail))
+  if plan.is_dangerous.has(true) { :dangerous } else { :safe }
 }
 
 fn complain(exit_code: u8, message: Str) -> u8 {
@@ -47,7 +44,7 @@ fn main() -> u8 {
   given = network.parse(input) catch e { return complain(bad_input_code, e.message) }
 
   detail: Detail = if options.all { :full } else { :brief }
-  verdict = check(given, detail) catch e {
+  verdict = check(Plan(given), detail) catch e {
     return complain(lost_output_code, "the report is incomplete: {e}")
   }
 

@@ -27,6 +27,18 @@ const triangle_report: Str = """
       b->c  waits on  c->a  (route on line 5)
       c->a  waits on  a->b  (route on line 6)
 
+  Escape lanes: 4, on 1 spanning tree, for 3 of 3 routes
+    b->a  up
+    a->c  down
+    c->a  up
+    a->b  down
+    Added space: 4 slots (+66.7%)
+
+  Detours: at 1 of 3 points where a message can escape
+    The worst adds 1 hop to the route on line 4:
+      route   b c
+      escape  b a c
+
   """
 
 const chain_report: Str = """
@@ -36,6 +48,10 @@ const chain_report: Str = """
     a->b  waits on  b->c  (route on line 3)
 
   Dangerous cycles: none
+
+  Escape lanes: none needed
+
+  Detours: none
 
   """
 
@@ -51,8 +67,11 @@ test "long lists are shortened, unless --all is given" with scenarios {
   with_tool(() => {
     brief = run_command("check -", input: samples.ring(13, 2)).stdout
     expect brief.count("waits on") == 24 and brief.count("... and 1 more wait ") == 2
+    expect brief.contains("... and 12 more lanes ")
     full = run_command("check - --all", input: samples.ring(13, 2)).stdout
     expect full.count("waits on") == 26 and not full.contains("...")
+    expect run_command("check -", input: samples.ring(15, 2)).stdout
+      .contains("escape  n9 n8 n7 n6 n5 n4 n3 n2 n1 n0 n14 n13 ... n10\n")
   })
 }
 

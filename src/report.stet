@@ -1,7 +1,9 @@
 // Turns what was found into text for a person. It decides nothing.
 import unicode { Align }
 import ./dependencies { Dependencies, Wait }
-import ./network { Network }
+import ./escapes
+import ./network { Network, Node }
+import ./plan { Plan }
 
 const brief_rows = 12
 
@@ -30,7 +32,7 @@ fn aligned(rows: [List<Text>], alignments: [Align], indent: Str) -> Text {
   text
 }
 
-pub fn summary(network: Network) -> Text {
+fn summary(network: Network) -> Text {
   nodes = network.names.size.with_noun("node")
   buffers = network.channels.size.with_noun("buffer")
   slots = network.slot_count().with_noun("slot")
@@ -47,7 +49,7 @@ fn wait_row(network: Network, wait: Wait, remark: Str = "") -> List<Text> {
   ]
 }
 
-pub fn waits(network: Network, graph: Dependencies, detail: Detail) -> Text {
+fn waits(network: Network, graph: Dependencies, detail: Detail) -> Text {
   count = graph.waits.size
   rows = graph.waits[..detail.shown(count)].map(wait => {
     wait_row(network, wait, if graph.is_on_cycle(wait) { "in a cycle" } else { "" })
@@ -58,7 +60,7 @@ pub fn waits(network: Network, graph: Dependencies, detail: Detail) -> Text {
     + detail.omission(count, "wait", "  ")
 }
 
-pub fn cycles(network: Network, graph: Dependencies, detail: Detail) -> Text {
+fn cycles(network: Network, graph: Dependencies, detail: Detail) -> Text {
   tangles = graph.tangles()
   if tangles.is_empty() { return "\nDangerous cycles: none\n" }
 
@@ -73,3 +75,56 @@ pub fn cycles(network: Network, graph: Dependencies, detail: Detail) -> Text {
 
   text + detail.omission(tangles.size, "group", "  ")
 }
+
+fn lanes(plan: Plan, detail: Detail) -> Text {
+  count = plan.escapes.lanes.size
+  if count == 0 { return "\nEscape lanes: none needed\n" }
+
+  slots = count * Int(escapes.lane_capacity)
+  share = (100.0 * F64(slots) / F64(plan.network.slot_count())).to_fixed(1)
+  dangerous = plan.is_dangerous.count(is_dangerous => is_dangerous).with_commas()
+  rows = plan.escapes.lanes[..detail.shown(count)].map(lane => {
+    row: List<Text> = [plan.network.hop_name(lane.from, lane.to), lane.direction.name]
+    row
+  })
+
+  "\nEscape lanes: {count.with_commas()}, "
+    + "on {plan.escapes.forest.roots.size.with_noun("spanning tree")}, "
+    + "for {dangerous} of {plan.network.routes.size.with_noun("route")}\n"
+    + aligned(rows, [], "  ")
+    + detail.omission(count, "lane", "  ")
+    + "  Added space: {slots.with_noun("slot")} (+{share}%)\n"
+}
+
+fn path_text(network: Network, start: Node, stops: [Node], detail: Detail) -> Text {
+  var names = stops.map(node => copy network.names[node])
+  if detail.shown(names.size) < names.size {
+    names.remove_range(brief_rows - 1, names.size - 1)
+    names.insert(brief_rows - 1, "...")
+  }
+
+  "{network.names[start]} {names.join(" ")}"
+}
+
+fn detours(plan: Plan, detail: Detail) -> Text {
+  network = plan.network
+  found = plan.escapes.detours
+  worst = found.worst else return "\nDetours: none\n"
+  route = network.routes[worst.route]
+  planned = route.hops.last_items(worst.hops_left).map(id => network.channels[id].to)
+  escaped = plan.escapes.forest.path(worst.at, route.destination).map(lane => lane.to)
+
+  "\nDetours: at {found.longer_count.with_commas()} of "
+    + "{found.point_count.with_noun("point")} where a message can escape\n"
+    + "  The worst adds {found.most_extra_hops.with_noun("hop")} to the route on line {route.line}:\n"
+    + "    route   {path_text(network, worst.at, planned, detail)}\n"
+    + "    escape  {path_text(network, worst.at, escaped, detail)}\n"
+}
+
+pub fn analysis(plan: Plan, detail: Detail) -> Text {
+  summary(plan.network)
+    + waits(plan.network, plan.graph, detail)
+    + cycles(plan.network, plan.graph, detail)
+}
+
+pub fn remedy(plan: Plan, detail: Detail) -> Text { lanes(plan, detail) + detours(plan, detail) }
