@@ -60,6 +60,8 @@ pub fn Ledger.record_arrival(
   })
 }
 
+pub fn Ledger.total_journeys(self) -> Journeys { @journeys }
+
 pub fn Ledger.merge(edit self, other: Ledger) {
   @journeys.add(other.journeys)
   for route, theirs in other.accounts {

@@ -1,0 +1,153 @@
+// Runs a plan on real threads, with every route sending as fast as its first buffer allows, until
+// no message can move.
+import cores
+import tasks { Notify }
+import ./fifo { Fifo }
+import ./forwarder { Buffers, Forwarder, Load, Outbox }
+import ./ledger { Audit, Journeys, Ledger }
+import ./network { Node }
+import ./plan { Buffer, Plan }
+import ./switchboard { Alert, Switchboard }
+
+pub const max_threads = 256  // This is the most that the runtime will start.
+pub type ThreadCount = Int where 1 <= it <= max_threads
+
+locked port Board = Switchboard { post, collect, status }
+locked port Records = Ledger { merge, audit, total_journeys }
+
+// Each node has its own thread if there are enough. Otherwise a thread serves a run of consecutive
+// nodes, which tend to be neighbors, and sleeps only if all of them are blocked or idle.
+data Crew { node_count: Size, bells: List<Notify> }
+
+fn Crew.thread_of(self, node: Node) -> Size { Int(node) * @bells.size / @node_count }
+
+fn Crew.first_node(self, thread: Size) -> Size { (thread * @node_count).ceil_div(@bells.size) }
+
+data Worker {
+  thread: Size,
+  first_node: Size,
+  forwarders: List<Forwarder>,
+  ready: Deque<Size>,  // The forwarders that are due a sweep.
+  is_ready: List<Bool>,
+  outbox: Outbox = Outbox {},
+}
+
+fn Worker.new(crew: Crew, thread: Size, all: [Forwarder]) -> Worker {
+  first_node = crew.first_node(thread)
+  count = crew.first_node(thread + 1) - first_node
+  Worker {
+    thread,
+    first_node,
+    forwarders: all[first_node..first_node + count],
+    ready: Deque.of(List.filled_by(count, index => Size(index))),
+    is_ready: List.filled(count, true),
+  }
+}
+
+fn Worker.make_ready(edit self, node: Size) {
+  index = node - @first_node
+  if not replace(edit @is_ready[index], true) { @ready.push_back(index) }
+}
+
+fn Worker.sweep_ready(edit self, plan: Plan, load: Load) {
+  for _ in 0..@ready.size {
+    index = @ready.remove(0)
+    @is_ready[index] = false
+    if @forwarders[index].sweep(plan, load, edit @outbox) { @make_ready(@first_node + index) }
+  }
+}
+
+fn Worker.send_alerts(edit self, crew: Crew) {
+  var for_others = List<Alert>()
+  while @outbox.alerts.pop() is some(node) {
+    thread = crew.thread_of(node)
+    if thread == @thread { @make_ready(node) } else { for_others.push(Alert { thread, node }) }
+  }
+
+  if for_others.is_empty() { return }
+
+  // Waking a thread takes a system call, so it's done after the board's lock is released.
+  for sleeper in Board.post(for_others) { crew.bells[sleeper].wake_all() }
+}
+
+fn Worker.work_until_finished(edit self, plan: Plan, load: Load, crew: Crew) {
+  thread = @thread
+  loop {
+    @sweep_ready(plan, load)
+    @send_alerts(crew)  // This comes before `collect`, or the run could end with an alert unsent.
+    for node in Board.collect(thread, @ready.is_empty()) { @make_ready(node) }
+    if not @ready.is_empty() { continue }
+
+    if not crew.bells[thread].wait_until(forever, () => Board.status(thread) is not :asleep) {
+      panic("nothing cancels a run")
+    }
+
+    if Board.status(thread) is :finished { break }
+  }
+
+  // Each thread wakes the next, so the news goes all the way round from whichever slept last.
+  crew.bells[(thread + 1) % crew.bells.size].wake_all()
+}
+
+// Follows the waits of the messages that are left until they come full circle.
+fn find_gridlock(plan: Plan, contents: [Fifo]) -> List<Buffer> {
+  stuck = contents.find_where(fifo => not fifo.messages.is_empty()) else return []
+  var trail = Map<Buffer, Size>(), at = plan.buffers()[stuck]
+  loop {
+    if trail.get(at) is some(position) { return trail.keys()[position..] }
+    trail[at] = trail.size
+    message = contents[plan.number(at)].messages[0]
+    :forward(next, _) = plan.step(at, message) else panic("a run ended before a delivery")
+    wanted = contents[plan.number(next)]
+    if wanted.messages.size < wanted.capacity { panic("a run ended while a message could move") }
+    at = next
+  }
+}
+
+pub data Outcome {
+  thread_count: Size,
+  audit: Audit,
+  journeys: Journeys,
+  contents: List<Fifo>,    // Each buffer as the run left it, by its `Plan.number`.
+  gridlock: List<Buffer>,  // Full buffers that each wait on the next, or none if all have drained.
+}
+
+pub fn run(plan: Plan, load: Load, most_threads: ThreadCount) -> Outcome {
+  forwarders = forwarder.for_plan(plan)
+  thread_count = min(forwarders.size, most_threads)
+  crew = Crew {
+    node_count: forwarders.size,
+    bells: List.filled_by(thread_count, _ => Notify.new()),
+  }
+
+  with Buffers = forwarder.empty_buffers(plan),
+      Board = Switchboard(thread_count),
+      Records = Ledger() {
+    cores.each(thread_count, thread => {
+      var worker = Worker(crew, thread, forwarders)
+      worker.work_until_finished(plan, load, crew)
+      Records.merge(worker.outbox.ledger)
+    })
+
+    contents = plan.buffers().map(buffer => Buffers.snapshot(plan.number(buffer)))
+    Outcome {
+      thread_count,
+      audit: Records.audit(),
+      journeys: Records.total_journeys(),
+      gridlock: find_gridlock(plan, contents),
+      contents,
+    }
+  }
+}
+
+// `faulty` would mean a bug in this program, and not in the network.
+pub type Ending = drained | frozen | faulty
+
+pub fn Outcome.stuck_count(self) -> Int { @contents.sum(fifo => fifo.messages.size) }
+
+pub fn Outcome.ending(self, plan: Plan, load: Load) -> Ending {
+  if @audit.strays != 0 or @audit.delivered + @stuck_count() != @audit.accepted { return :faulty }
+  if not @gridlock.is_empty() { return :frozen }
+  is_all_sent = load.messages_per_route.checked_mul(plan.network.routes.size) == @audit.delivered
+  if is_all_sent { :drained } else { :faulty }
+}

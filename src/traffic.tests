@@ -1,0 +1,65 @@
+import ./samples
+
+fn expect_clean_run(plan: Plan, messages_per_route: Int, threads: ThreadCount) {
+  load = Load { messages_per_route }
+  outcome = run(plan, load, threads)
+  total = messages_per_route * plan.network.routes.size
+  expect outcome.audit == Audit { accepted: total, delivered: total, strays: 0 }
+  expect outcome.ending(plan, load) == :drained
+  expect outcome.contents.all(fifo => fifo.messages.is_empty())
+  expect outcome.contents.sum(fifo => fifo.usage.carried) == outcome.journeys.hops
+  for number, fifo in outcome.contents {
+    expect fifo.usage.peak <= (plan.network.channels.get(number)?.capacity else 1)
+  }
+}
+
+test "any network delivers everything once, on any number of threads" (seed: u32, threads: u8) {
+  expect_clean_run(Plan(samples.random_network(seed, 10)), 5, 1 + Int(threads) % 10)
+}
+
+test "everything is delivered once, however the threads interleave" {
+  plan = Plan(network.parse(samples.ring(4, 3) + "link x n0 2\nroute x n0 n1\n"))
+  threads = each(2, 5)
+  simulate(only: [], () => expect_clean_run(plan, 3, threads))
+}
+
+test "without its lanes a ring freezes, and only the ring is blamed" {
+  plan = Plan(network.parse("link x a\n" + samples.triangle + "route x a b\n"))
+  load = Load { messages_per_route: 1000, may_escape: false }
+  simulate(only: [], () => {
+    outcome = run(plan, load, max_threads)
+    expect outcome.ending(plan, load) == :frozen and outcome.stuck_count() == 4
+    expect outcome.gridlock == [:main(2), :main(4), :main(6)]
+  })
+}
+
+test "without lanes, a run only freezes in a cycle that was reported" (seed: u32) {
+  plan = Plan(samples.random_network(seed, 10))
+  load = Load { messages_per_route: 5, may_escape: false }
+  outcome = run(plan, load, max_threads)
+  expect outcome.ending(plan, load) == if outcome.stuck_count() == 0 { :drained } else { :frozen }
+  cyclic = plan.graph.waits.filter(wait => plan.graph.is_on_cycle(wait))
+  for i, held in outcome.gridlock {
+    wanted = outcome.gridlock[(i + 1) % outcome.gridlock.size]
+    expect cyclic.any(wait => held == :main(wait.held) and wanted == :main(wait.wanted))
+  }
+}
+
+test "a run that loses, repeats or never sends a message is faulty" {
+  plan = Plan(network.parse(samples.triangle))
+  load = Load { messages_per_route: 1 }
+  (accepted, delivered, strays) = each((3, 2, 0), (3, 3, 1), (2, 2, 0))
+  outcome = Outcome { ..run(plan, load, 1), audit: Audit { accepted, delivered, strays } }
+  expect outcome.ending(plan, load) == :faulty
+}
+
+test "each node is in the range of the thread that's alerted for it" (
+  extra: u8,
+  threads: ThreadCount,
+) {
+  crew = Crew { node_count: threads + Int(extra), bells: List.filled(threads, Notify.new()) }
+  for node in 0..crew.node_count {
+    thread = crew.thread_of(Node(node))
+    expect thread < threads and crew.first_node(thread) <= node < crew.first_node(thread + 1)
+  }
+}
