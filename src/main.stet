@@ -1,9 +1,13 @@
 import cli
 import io
 import system
+import ./forwarder { Load }
 import ./network
 import ./plan { Plan }
 import ./report { Detail }
+import ./traffic { ThreadCount }
+
+const default_message_total = 100_000
 
 // Checks a network of forwarding threads for circular buffer waits. FILE, or - for standard input,
 // has lines of the form `link NODE NODE [CAPACITY]` and `route NODE NODE...`.
@@ -13,13 +17,24 @@ data Options {
 }
 
 type Command =
-  | check(file: cli.FileOrDash)  // show dependencies, cycles, escape lanes and detours
+  | check(file: cli.FileOrDash)     // show dependencies, cycles, escape lanes and detours
+  | run(file: cli.FileOrDash, Run)  // check, and then drive real threads with test traffic
+
+data Run {
+  messages: MessageCount?,  // how many each route sends (default: 100,000 shared among the routes)
+  threads: ThreadCount = traffic.max_threads,  // the most threads to start, at one for each node
+  no_escape: Bool,  // don't use escape lanes, to see whether the network freezes
+}
+
+type MessageCount = Int where it >= 1
 
 Options is cli.Cli { command as "COMMAND" }
+Run is cli.Cli
 
-table Verdict | exit_code: u8 {
-  safe        | 0
-  dangerous   | 1
+table Verdict  | exit_code: u8 {
+  safe         | 0
+  dangerous    | 1
+  audit_failed | 4
 }
 
 const bad_input_code: u8 = 2
@@ -30,21 +45,59 @@ fn check(plan: Plan, detail: Detail) -> Verdict {
   if plan.is_dangerous.has(true) { :dangerous } else { :safe }
 }
 
+fn run(plan: Plan, options: Run, detail: Detail) -> Verdict {
+  remedy: Text = if options.no_escape { report.no_remedy } else { report.remedy(plan, detail) }
+  io.write_stdout(report.analysis(plan, detail) + remedy)
+
+  load = Load {
+    messages_per_route: options.messages
+      else default_message_total.ceil_div(plan.network.routes.size),
+    may_escape: not options.no_escape,
+  }
+
+  start = Clock.monotonic()
+  outcome = traffic.run(plan, load, options.threads)
+  elapsed = Clock.monotonic() - start
+
+  ending = outcome.ending(plan, load)
+  io.write_stdout(
+    report.traffic_totals(plan, load, outcome, elapsed)
+      + report.buffer_use(plan, outcome, detail)
+      + report.conclusion(plan, outcome, ending, detail)
+  )
+
+  match ending {
+    :drained => :safe
+    :frozen => :dangerous
+    :faulty => :audit_failed
+  }
+}
+
+fn perform(plan: Plan, options: Options) -> Verdict {
+  detail: Detail = if options.all { :full } else { :brief }
+  match options.command {
+    :check(_) => check(plan, detail)
+    :run(_, run_options) => run(plan, run_options, detail)
+  }
+}
+
 fn complain(exit_code: u8, message: Str) -> u8 {
   io.report(exit_code, "gridlock: {system.unquoted_line(message)}")
 }
 
 fn main() -> u8 {
   options = cli.read<Options>("gridlock") catch e { return cli.report(e) }
-  :check(file) = options.command
+  file = match options.command {
+    :check(named) | :run(named, _) => named
+  }
+
   input = io.reader_or_stdin(file.path()).read_all() catch e {
     return complain(bad_input_code, "{e}")
   }
 
   given = network.parse(input) catch e { return complain(bad_input_code, e.message) }
 
-  detail: Detail = if options.all { :full } else { :brief }
-  verdict = check(Plan(given), detail) catch e {
+  verdict = perform(Plan(given), options) catch e {
     return complain(lost_output_code, "the report is incomplete: {e}")
   }
 

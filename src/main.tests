@@ -83,3 +83,56 @@ test "bad input exits with 2" with scenarios {
       == CommandResult { exit_code: 2, stderr: "gridlock: line 1: a can't be linked to itself\n" }
   })
 }
+
+test "run reports the traffic and each buffer's use" with scenarios {
+  with_tool(() => {
+    traffic_report = """
+
+      Traffic: 3 messages per route, 3 nodes on 1 thread
+        accepted   6
+        delivered  6
+        escaped    0
+        detoured   0
+        hops       9  in 0.00 s
+
+      Buffer use: 3 used, 1 filled up
+        buffer  capacity  peak  carried  stalls
+        a->b           1     1        3       0
+        b->c           2     1        3       0
+        c->b           2     1        3       0
+
+      Every message reached its destination exactly once.
+
+      """
+    expect run_command("run chain --messages 3 --threads 1")
+      == CommandResult { stdout: chain_report + traffic_report }
+  })
+}
+
+test "a triangle freezes without escape lanes, and drains with them" with scenarios {
+  with_tool(() => {
+    frozen = run_command("run triangle --no-escape")
+    expect frozen.exit_code == 1 and frozen.stdout.contains("Escape lanes: turned off\n")
+    expect frozen.stdout.contains("Traffic: 33,334 messages per route, 3 nodes on 3 threads\n")
+    expect frozen.stdout.ends_with("""
+      GRIDLOCK: 3 messages are stuck. These buffers are full:
+        a->b  waits on  b->c
+        b->c  waits on  c->a
+        c->a  waits on  a->b
+
+      """)
+
+    drained = run_command("run triangle --messages 20")
+    expect drained.exit_code == 0 and drained.stdout.starts_with(triangle_report)
+    expect drained.stdout.contains("(escape)")
+    expect drained.stdout.contains("extra hops: mean 1.0, most 1\n")
+  })
+}
+
+test "counts out of range are refused" with scenarios {
+  option = each("--messages 0", "--threads 0", "--threads 257")
+  with_tool(() => {
+    refused = run_command("run chain {option}")
+    expect refused.exit_code == 2 and refused.stdout == ""
+  })
+}

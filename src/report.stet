@@ -2,8 +2,11 @@
 import unicode { Align }
 import ./dependencies { Dependencies, Wait }
 import ./escapes
+import ./forwarder { Load }
+import ./ledger { Journeys }
 import ./network { Network, Node }
-import ./plan { Plan }
+import ./plan { Buffer, Plan }
+import ./traffic { Ending, Outcome }
 
 const brief_rows = 12
 
@@ -127,4 +130,78 @@ pub fn analysis(plan: Plan, detail: Detail) -> Text {
     + cycles(plan.network, plan.graph, detail)
 }
 
+pub const no_remedy: Str = "\nEscape lanes: turned off\n"
+
 pub fn remedy(plan: Plan, detail: Detail) -> Text { lanes(plan, detail) + detours(plan, detail) }
+
+fn buffer_name(plan: Plan, buffer: Buffer) -> Text {
+  match buffer {
+    :main(id) => plan.network.channel_name(id)
+    :escape(lane) => "{plan.network.hop_name(lane.from, lane.to)} (escape)"
+  }
+}
+
+fn detours_taken(journeys: Journeys) -> Text {
+  if journeys.longer == 0 { return "" }
+  mean = F64(journeys.extra_hops) / F64(journeys.longer)
+  "extra hops: mean {mean.to_fixed(1)}, most {journeys.most_extra_hops.with_commas()}"
+}
+
+pub fn traffic_totals(plan: Plan, load: Load, outcome: Outcome, elapsed: Duration) -> Text {
+  journeys = outcome.journeys
+  rows: List<List<Text>> = [
+    ["accepted", outcome.audit.accepted.with_commas()],
+    ["delivered", outcome.audit.delivered.with_commas()],
+    ["escaped", journeys.escaped.with_commas()],
+    ["detoured", journeys.longer.with_commas(), detours_taken(journeys)],
+    ["hops", journeys.hops.with_commas(), "in {elapsed.float_seconds().to_fixed(2)} s"],
+  ]
+
+  "\nTraffic: {load.messages_per_route.with_noun("message")} per route, "
+    + "{plan.network.names.size.with_noun("node")} on {outcome.thread_count.with_noun("thread")}\n"
+    + aligned(rows, [:left, :right], "  ")
+}
+
+pub fn buffer_use(plan: Plan, outcome: Outcome, detail: Detail) -> Text {
+  var used =
+    plan.buffers().filter(buffer => outcome.contents[plan.number(buffer)].usage.carried > 0)
+  used.sort_by_int(buffer => -outcome.contents[plan.number(buffer)].usage.carried)
+
+  var rows: List<List<Text>> = [["buffer", "capacity", "peak", "carried", "stalls"]]
+  for buffer in used[..detail.shown(used.size)] {
+    fifo = outcome.contents[plan.number(buffer)]
+    rows.push([
+      buffer_name(plan, buffer),
+      Int(fifo.capacity).with_commas(),
+      fifo.usage.peak.with_commas(),
+      fifo.usage.carried.with_commas(),
+      fifo.usage.stalls.with_commas(),
+    ])
+  }
+
+  filled = outcome.contents.count(fifo => fifo.usage.peak == fifo.capacity)
+  "\nBuffer use: {used.size.with_commas()} used, {filled.with_commas()} filled up\n"
+    + aligned(rows, [:left, :right, :right, :right, :right], "  ")
+    + detail.omission(used.size, "buffer", "  ")
+}
+
+fn gridlock(plan: Plan, outcome: Outcome, detail: Detail) -> Text {
+  circle = outcome.gridlock
+  rows = List.filled_by(detail.shown(circle.size), i => {
+    wanted = circle[(i + 1) % circle.size]
+    row: List<Text> = [buffer_name(plan, circle[i]), "waits on", buffer_name(plan, wanted)]
+    row
+  })
+
+  "\nGRIDLOCK: {outcome.stuck_count().with_commas()} messages are stuck. These buffers are full:\n"
+    + aligned(rows, [], "  ")
+    + detail.omission(circle.size, "wait", "  ")
+}
+
+pub fn conclusion(plan: Plan, outcome: Outcome, ending: Ending, detail: Detail) -> Text {
+  match ending {
+    :drained => "\nEvery message reached its destination exactly once.\n"
+    :frozen => gridlock(plan, outcome, detail)
+    :faulty => "\nAUDIT FAILED: messages were lost, repeated or never sent. This is a bug.\n"
+  }
+}
