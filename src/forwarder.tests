@@ -1,29 +1,28 @@
-import ./ledger { Audit }
+import ./ledger { Audit, Journeys }
 import ./samples
 
-// Sweeps each node once, and returns whether any message moved.
-fn sweep_all(edit nodes: [Forwarder], plan: Plan, load: Load, edit outbox: Outbox) -> Bool {
-  var has_moved = false
-  for edit node in nodes {
-    if node.sweep(plan, load, edit outbox) { has_moved = true }
+// Starts these nodes, and handles every alert in order on one thread.
+fn settle(text: Str, load: Load, senders: [Node]) -> Ledger {
+  plan = Plan(network.parse(text))
+  var nodes = for_plan(plan), outbox = Outbox {}
+  for sender in senders { nodes[sender].start(edit outbox) }
+  with Buffers = empty_buffers(plan) {
+    while not outbox.alerts.is_empty() {
+      alert = outbox.alerts.remove(0)
+      nodes[alert.node].handle(plan, load, alert.event, edit outbox)
+    }
   }
 
-  has_moved
+  outbox.ledger
 }
 
-test "a frozen triangle drains once its messages may escape" {
-  plan = Plan(network.parse(samples.triangle))
-  var nodes = for_plan(plan), outbox = Outbox {}
-  with Buffers = empty_buffers(plan) {
-    load = Load { messages_per_route: 5 }
-    while sweep_all(edit nodes, plan, Load { ..load, may_escape: false }, edit outbox) {}
-    frozen = outbox.ledger.audit()
-    expect frozen.accepted - frozen.delivered == 3 and outbox.ledger.journeys.escaped == 0
+test "a triangle only drains if its messages may escape" {
+  frozen = settle(samples.triangle, Load { messages_per_route: 5, may_escape: false }, [0, 1, 2])
+  expect frozen.audit() == Audit { accepted: 3, delivered: 0, strays: 0 }
 
-    while sweep_all(edit nodes, plan, load, edit outbox) {}
-    expect outbox.ledger.audit() == Audit { accepted: 15, delivered: 15, strays: 0 }
-    expect outbox.ledger.journeys.escaped > 0
-  }
+  drained = settle(samples.triangle, Load { messages_per_route: 5 }, [0, 1, 2])
+  expect drained.audit() == Audit { accepted: 15, delivered: 15, strays: 0 }
+  expect drained.journeys.escaped > 0
 }
 
 test "a node alerts the reader of its message, and the writer that it made room for" {
@@ -31,18 +30,18 @@ test "a node alerts the reader of its message, and the writer that it made room 
   load = Load { messages_per_route: 2 }
   var nodes = for_plan(plan), outbox = Outbox {}
   with Buffers = empty_buffers(plan) {
-    expect nodes[0].sweep(plan, load, edit outbox) and outbox.alerts == [1]
-    expect not nodes[0].sweep(plan, load, edit outbox) and outbox.alerts == [1]
-    expect nodes[1].sweep(plan, load, edit outbox) and outbox.alerts == [1, 0]
+    for _ in 0..2 { nodes[0].handle(plan, load, :turn(1), edit outbox) }
+    expect outbox.alerts
+      == [Alert { node: 1, event: :arrival(:main(0)) }, Alert { node: 0, event: :turn(1) }]
+
+    outbox.alerts.clear()
+    nodes[1].handle(plan, load, :arrival(:main(0)), edit outbox)
+    expect outbox.alerts
+      == [Alert { node: 0, event: :room(:main(0)) }, Alert { node: 1, event: :turn(0) }]
   }
 }
 
 test "a message that isn't blocked keeps to its route" {
-  plan = Plan(network.parse(samples.triangle))
-  var nodes = for_plan(plan), outbox = Outbox {}
-  with Buffers = empty_buffers(plan) {
-    expect nodes[0].sweep(plan, Load { messages_per_route: 1 }, edit outbox)
-    while sweep_all(edit nodes, plan, Load { messages_per_route: 0 }, edit outbox) {}
-    expect outbox.ledger.journeys == ledger.Journeys { count: 1, hops: 2 }
-  }
+  expect settle(samples.triangle, Load { messages_per_route: 1 }, [0]).journeys
+    == Journeys { count: 1, hops: 2 }
 }

@@ -1,11 +1,11 @@
-// Tells threads which of their nodes may have work, and knows when all of the threads are asleep.
+// Carries alerts between nodes on different threads, and knows when all of the threads are asleep.
 // Only a thread that's awake can alert another, so from then on nothing can ever move. That's how a
 // run ends, whether it has drained or frozen, and no timeout has to guess which.
-import ./network { Node }
+import ./forwarder { Alert }
 
-pub data Alert { thread: Size, node: Node }
+pub data Envelope { thread: Size, alert: Alert }
 
-pub type Switchboard { pending: List<List<Node>>, is_asleep: List<Bool>, awake_count: Size }
+pub type Switchboard { pending: List<List<Alert>>, is_asleep: List<Bool>, awake_count: Size }
   where pending.size == is_asleep.size
   claim @awake_count == @is_asleep.count(is_asleep => not is_asleep)
 
@@ -14,21 +14,21 @@ pub type Switchboard { pending: List<List<Node>>, is_asleep: List<Bool>, awake_c
 
 pub fn Switchboard.new(thread_count: Size) -> Switchboard {
   Switchboard {
-    pending: List.filled(thread_count, List<Node>()),
+    pending: List.filled(thread_count, List<Alert>()),
     is_asleep: List.filled(thread_count, false),
     awake_count: thread_count,
   }
 }
 
 // Returns the threads that were asleep. They now count as awake, and the caller has to wake them.
-pub fn Switchboard.post(edit self, alerts: [Alert]) -> List<Size> {
+pub fn Switchboard.post(edit self, envelopes: [Envelope]) -> List<Size> {
   var sleepers = List<Size>()
-  for alert in alerts {
-    @pending[alert.thread].push(alert.node)
-    if @is_asleep[alert.thread] {
-      @is_asleep[alert.thread] = false
+  for envelope in envelopes {
+    @pending[envelope.thread].push(envelope.alert)
+    if @is_asleep[envelope.thread] {
+      @is_asleep[envelope.thread] = false
       @awake_count += 1
-      sleepers.push(alert.thread)
+      sleepers.push(envelope.thread)
     }
   }
 
@@ -36,7 +36,7 @@ pub fn Switchboard.post(edit self, alerts: [Alert]) -> List<Size> {
 }
 
 // Takes a thread's alerts. If it has none and no other work, it counts as asleep from now on.
-pub fn Switchboard.collect(edit self, thread: Size, is_idle: Bool) -> List<Node> {
+pub fn Switchboard.collect(edit self, thread: Size, is_idle: Bool) -> List<Alert> {
   require thread < @is_asleep.size, not @is_asleep[thread]
   claim result == (old @pending)[thread]
 
@@ -53,7 +53,7 @@ pub type Status = awake | asleep | finished
 pub fn Switchboard.status(self, thread: Size) -> Status {
   // A run finishes just when every thread is asleep, and then no alert is left unanswered.
   claim (result is :finished) == @is_asleep.all(is_asleep => is_asleep)
-  claim if result is :finished { @pending.all(nodes => nodes.is_empty()) }
+  claim if result is :finished { @pending.all(alerts => alerts.is_empty()) }
 
   if @awake_count == 0 { :finished } else if @is_asleep[thread] { :asleep } else { :awake }
 }

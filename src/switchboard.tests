@@ -1,7 +1,10 @@
+const first = Alert { node: 7, event: :turn(0) }
+const second = Alert { node: 8, event: :turn(0) }
+
 test "an alert that comes just before a thread would sleep keeps it awake" {
   var board = Switchboard(2)
-  expect board.post([Alert { thread: 1, node: 7 }]).is_empty()
-  expect board.collect(1, is_idle: true) == [7] and board.status(1) == :awake
+  expect board.post([Envelope { thread: 1, alert: first }]).is_empty()
+  expect board.collect(1, is_idle: true) == [first] and board.status(1) == :awake
 }
 
 test "a thread with other work stays awake" {
@@ -12,9 +15,10 @@ test "a thread with other work stays awake" {
 test "a run isn't finished while a thread has yet to answer an alert" {
   var board = Switchboard(2)
   expect board.collect(1, is_idle: true).is_empty() and board.status(1) == :asleep
-  expect board.post([Alert { thread: 1, node: 7 }, Alert { thread: 1, node: 8 }]) == [1]
+  expect board.post([Envelope { thread: 1, alert: first }, Envelope { thread: 1, alert: second }])
+    == [1]
   expect board.collect(0, is_idle: true).is_empty() and board.status(0) == :asleep
-  expect board.collect(1, is_idle: true) == [7, 8]
+  expect board.collect(1, is_idle: true) == [first, second]
   expect board.collect(1, is_idle: true).is_empty()
   expect board.status(0) == :finished and board.status(1) == :finished
 }

@@ -3,11 +3,11 @@
 import cores
 import tasks { Notify }
 import ./fifo { Fifo }
-import ./forwarder { Buffers, Forwarder, Load, Outbox }
+import ./forwarder { Alert, Buffers, Forwarder, Load, Outbox }
 import ./ledger { Audit, Journeys, Ledger }
 import ./network { Node }
 import ./plan { Buffer, Plan }
-import ./switchboard { Alert, Switchboard }
+import ./switchboard { Envelope, Switchboard }
 
 pub const max_threads = 256  // This is the most that the runtime will start.
 pub type ThreadCount = Int where 1 <= it <= max_threads
@@ -23,70 +23,53 @@ fn Crew.thread_of(self, node: Node) -> Size { Int(node) * @bells.size / @node_co
 
 fn Crew.first_node(self, thread: Size) -> Size { (thread * @node_count).ceil_div(@bells.size) }
 
-data Worker {
-  thread: Size,
-  first_node: Size,
-  forwarders: List<Forwarder>,
-  ready: Deque<Size>,  // The forwarders that are due a sweep.
-  is_ready: List<Bool>,
-  outbox: Outbox = Outbox {},
-}
+// Posts the alerts that are for other threads, and leaves this thread's own.
+fn Crew.dispatch(self, thread: Size, edit alerts: List<Alert>) {
+  var envelopes = List<Envelope>()
+  alerts.retain(alert => {
+    owner = @thread_of(alert.node)
+    if owner != thread { envelopes.push(Envelope { thread: owner, alert }) }
+    owner == thread
+  })
 
-fn Worker.new(crew: Crew, thread: Size, all: [Forwarder]) -> Worker {
-  first_node = crew.first_node(thread)
-  count = crew.first_node(thread + 1) - first_node
-  Worker {
-    thread,
-    first_node,
-    forwarders: all[first_node..first_node + count],
-    ready: Deque.of(List.filled_by(count, index => Size(index))),
-    is_ready: List.filled(count, true),
-  }
-}
-
-fn Worker.make_ready(edit self, node: Size) {
-  index = node - @first_node
-  if not replace(edit @is_ready[index], true) { @ready.push_back(index) }
-}
-
-fn Worker.sweep_ready(edit self, plan: Plan, load: Load) {
-  for _ in 0..@ready.size {
-    index = @ready.remove(0)
-    @is_ready[index] = false
-    if @forwarders[index].sweep(plan, load, edit @outbox) { @make_ready(@first_node + index) }
-  }
-}
-
-fn Worker.send_alerts(edit self, crew: Crew) {
-  var for_others = List<Alert>()
-  while @outbox.alerts.pop() is some(node) {
-    thread = crew.thread_of(node)
-    if thread == @thread { @make_ready(node) } else { for_others.push(Alert { thread, node }) }
-  }
-
-  if for_others.is_empty() { return }
+  if envelopes.is_empty() { return }
 
   // Waking a thread takes a system call, so it's done after the board's lock is released.
-  for sleeper in Board.post(for_others) { crew.bells[sleeper].wake_all() }
+  for sleeper in Board.post(envelopes) { @bells[sleeper].wake_all() }
 }
 
-fn Worker.work_until_finished(edit self, plan: Plan, load: Load, crew: Crew) {
-  thread = @thread
-  loop {
-    @sweep_ready(plan, load)
-    @send_alerts(crew)  // This comes before `collect`, or the run could end with an alert unsent.
-    for node in Board.collect(thread, @ready.is_empty()) { @make_ready(node) }
-    if not @ready.is_empty() { continue }
-
-    if not crew.bells[thread].wait_until(forever, () => Board.status(thread) is not :asleep) {
-      panic("nothing cancels a run")
-    }
-
-    if Board.status(thread) is :finished { break }
+// Returns true when the thread has an alert, or false when the run has finished.
+fn Crew.sleep(self, thread: Size) -> Bool {
+  if not @bells[thread].wait_until(forever, () => Board.status(thread) is not :asleep) {
+    panic("nothing cancels a run")
   }
 
+  if Board.status(thread) is :awake { return true }
+
   // Each thread wakes the next, so the news goes all the way round from whichever slept last.
-  crew.bells[(thread + 1) % crew.bells.size].wake_all()
+  @bells[(thread + 1) % @bells.size].wake_all()
+  false
+}
+
+fn Crew.work(self, thread: Size, plan: Plan, load: Load, all_forwarders: [Forwarder]) -> Ledger {
+  first_node = @first_node(thread)
+  var forwarders = copy all_forwarders[first_node..@first_node(thread + 1)]
+  var outbox = Outbox {}, batch = List<Alert>()
+  for each in forwarders { each.start(edit outbox) }
+
+  loop {
+    swap(edit batch, edit outbox.alerts)
+    for alert in batch {
+      forwarders[Int(alert.node) - first_node].handle(plan, load, alert.event, edit outbox)
+    }
+
+    batch.clear()
+
+    // This comes before `collect`, or the run could end with an alert unsent.
+    @dispatch(thread, edit outbox.alerts)
+    outbox.alerts.append(Board.collect(thread, is_idle: outbox.alerts.is_empty()))
+    if outbox.alerts.is_empty() and not @sleep(thread) { return outbox.ledger }
+  }
 }
 
 // Follows the waits of the messages that are left until they come full circle.
@@ -123,11 +106,7 @@ pub fn run(plan: Plan, load: Load, most_threads: ThreadCount) -> Outcome {
   with Buffers = forwarder.empty_buffers(plan),
       Board = Switchboard(thread_count),
       Records = Ledger() {
-    cores.each(thread_count, thread => {
-      var worker = Worker(crew, thread, forwarders)
-      worker.work_until_finished(plan, load, crew)
-      Records.merge(worker.outbox.ledger)
-    })
+    cores.each(thread_count, thread => Records.merge(crew.work(thread, plan, load, forwarders)))
 
     contents = plan.buffers().map(buffer => Buffers.snapshot(plan.number(buffer)))
     Outcome {
