@@ -1,0 +1,66 @@
+#!/bin/sh
+# Runs the built program, $PROGRAM, on real threads and on large networks.
+set -eu
+examples="$(dirname "$0")/../examples"
+
+expect_exit() {
+  expected=$1
+  shift
+  code=0
+  timeout 120 "$PROGRAM" "$@" > out 2> err || code=$?
+  [ "$code" = "$expected" ] || { echo "$*: exit code $code, not $expected"; cat out err; exit 1; }
+}
+
+expect_line() {
+  grep -qE -- "$1" out || { echo "expected '$1' in:"; cat out; exit 1; }
+}
+
+expect_delivered() {
+  expect_line "^  delivered +$1\$"
+  expect_line '^Every message reached its destination exactly once'
+}
+
+expect_exit 1 check "$examples/ring.net"
+expect_exit 1 run "$examples/ring.net" --no-escape --messages 9223372036854775807
+expect_line '^GRIDLOCK: 4 messages are stuck'
+expect_exit 0 run "$examples/ring.net"
+expect_delivered 100,000
+
+awk -v side=8 -f "$examples/grid.awk" > mesh
+expect_exit 0 run mesh --messages 10
+expect_line '^Escape lanes: none needed'
+expect_delivered 40,320
+
+awk -v side=16 -v wrap=1 -f "$examples/grid.awk" > torus
+expect_exit 0 run torus --messages 1
+expect_line '256 nodes on 256 threads'
+expect_delivered 65,280
+expect_exit 1 run torus --no-escape --messages 1000000
+
+# One very long cycle, which makes a very deep tree.
+awk -v n=100000 'BEGIN {
+  for (i = 0; i < n; i++) print "link", i, (i + 1) % n
+  for (i = 0; i < n; i++) print "route", i, (i + 1) % n, (i + 2) % n
+}' > ring
+expect_exit 0 run ring
+expect_line 'A cycle of 100,000'
+expect_delivered 100,000
+
+# Thousands of senders wait for one buffer, which would take minutes if the hub polled them.
+awk -v n=50000 'BEGIN {
+  for (i = 0; i <= n; i++) print "link hub", i
+  for (i = 1; i <= n; i++) print "route", i, "hub 0"
+}' > hub
+expect_exit 0 run hub
+expect_delivered 100,000
+
+# A buffer only takes memory for the messages that it holds.
+printf 'link a b 4294967295\nroute a b\n' > wide
+expect_exit 0 run wide
+expect_delivered 100,000
+
+if [ -w /dev/full ]; then
+  code=0
+  "$PROGRAM" check mesh > /dev/full 2> err || code=$?
+  [ "$code" = 3 ] || { echo "lost output: exit code $code, not 3"; exit 1; }
+fi
