@@ -21,3 +21,20 @@
 4. Every accepted message reaches its destination exactly once.
 5. No buffer ever holds more than its capacity.
 6. A cycle or a gridlock is reported if there is one, and only then.
+
+## Other rules that a user would notice
+
+- A name is any word without `#` or control characters, and its case matters.
+- A link comes before the routes that use it. Two nodes have at most one link, a node has none to
+  itself, and a capacity is from 1 to 4,294,967,295.
+- A route may repeat another route, visit a node twice or end at its source. It can't pass through
+  its destination, where the message would be delivered.
+- A file with no routes is refused. The network needn't be connected, and separate groups of
+  dangerous routes get separate trees.
+- A message is accepted when it enters its route's first buffer. Until then it holds no slot, and
+  isn't offered an escape. A destination always takes what arrives.
+- Messages may arrive out of order, since one that escapes can pass or fall behind the rest.
+- A group of buffers that wait on each other is shown with just one of its cycles. The list of
+  dependencies marks every wait that's on any cycle.
+- `check` always gives the same report for a file. A run's figures depend on timing, and a short run
+  with `--no-escape` may get through a dangerous network by luck.
