@@ -38,3 +38,4 @@
   dependencies marks every wait that's on any cycle.
 - `check` always gives the same report for a file. A run's figures depend on timing, and a short run
   with `--no-escape` may get through a dangerous network by luck.
+- A run's counts of escapes, detours and hops cover only the messages that were delivered.
