@@ -20,6 +20,18 @@ pub type Network {
   pub readonly channels: List<Channel> = [],
   pub readonly routes: List<Route> = [],
 }
+  claim every channel in @channels { channel.from < @names.size and channel.to < @names.size }
+  claim every route in @routes { is_path(@channels, route) }
+
+// Each hop starts where the one before it ended, and only the last one reaches the destination.
+pub spec fn is_path(channels: [Channel], route: Route) -> Bool {
+  hops = route.hops
+  (every hop in hops { hop < channels.size })
+    and (every i in 1..hops.size { channels[hops[i]].from == channels[hops[i - 1]].to })
+    and every i in 0..hops.size {
+      (channels[hops[i]].to == route.destination) == (i == hops.size - 1)
+    }
+}
 
 pub fn Network.slot_count(self) -> Int { @channels.sum(channel => Int(channel.capacity)) }
 
@@ -38,6 +50,10 @@ type Builder {
   nodes: Map<Text, Node> = Map(),
   channels: Map<(Node, Node), ChannelId> = Map(),
 }
+  claim every _, node in @nodes { node < @network.names.size }
+  claim every (from, to), id in @channels {
+    @network.channels.get(id) is some(channel) and channel.from == from and channel.to == to
+  }
 
 fn Builder.find_or_add_node(edit self, name: Str, line: Int) -> Node {
   if @nodes.get(name) is some(node) { return node }
@@ -79,6 +95,18 @@ fn Builder.add_route(edit self, stops: [Str], line: Int) {
   var at = @linked_node(stops[0], line), hops = List<ChannelId>()
   destination = @linked_node(stops[stops.size - 1], line)
   for i in 1..stops.size {
+    invariant hops.size == i - 1
+    invariant every hop in hops { hop < @network.channels.size }
+    invariant if i > 1 { @network.channels[hops[i - 2]].to == at }
+    invariant if i == stops.size { at == destination }
+    invariant every j in 1..hops.size {
+      @network.channels[hops[j]].from == @network.channels[hops[j - 1]].to
+    }
+
+    invariant every j in 0..hops.size {
+      (@network.channels[hops[j]].to == destination) == (j == stops.size - 2)
+    }
+
     next = @linked_node(stops[i], line)
     channel = @channels.get((at, next))
       else fail invalid(line, "no link above this line joins {stops[i - 1]} and {stops[i]}")
