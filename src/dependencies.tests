@@ -54,3 +54,17 @@ test "the random networks include ones with no tangle, one and several" {
 
   for tangles in 0..=2 { expect counts.count(count => count == tangles) >= 10 }
 }
+
+// Buffers 0 and 1 wait on each other, 1 waits on 2, and 2 waits on 3.
+fn are_levels_accepted(levels: [u32]) -> Bool {
+  pairs: List<(ChannelId, ChannelId)> = [(0, 1), (1, 0), (1, 2), (2, 3)]
+  are_components(pairs.map(((held, wanted)) => Wait { held, wanted, line: 1 }), levels)
+}
+
+test are_levels_accepted {
+  [2, 2, 1, 0] => true
+  [3, 2, 1, 0] => false  // A cycle is split.
+  [1, 1, 1, 0] => false  // A cycle takes in a buffer that it only leads to.
+  [1, 1, 0, 0] => false  // A wait is taken for a cycle.
+  [2, 2, 0, 1] => false  // A wait leads up.
+}

@@ -1,6 +1,7 @@
 import cli
 import io
 import system
+import ./cycles
 import ./forwarder { Load }
 import ./network
 import ./plan { Plan }
@@ -41,6 +42,10 @@ const bad_input_code: u8 = 2
 const lost_output_code: u8 = 3
 
 fn check(plan: Plan, detail: Detail) -> Verdict {
+  claim if succeeds {
+    result == if cycles.has_cycle(plan.network) { :dangerous } else { :safe }
+  }
+
   io.write_stdout(report.analysis(plan, detail) + report.remedy(plan, detail))
   if plan.is_dangerous.has(true) { :dangerous } else { :safe }
 }

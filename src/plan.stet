@@ -1,4 +1,5 @@
 // A network with its escape lanes, and the rule for where each message may go next.
+import ./cycles
 import ./dependencies { Dependencies }
 import ./escapes { Escapes }
 import ./forest { Lane }
@@ -19,6 +20,11 @@ pub type Plan {
   pub readonly is_dangerous: List<Bool>,  // for each route
   pub readonly escapes: Escapes,
 } where is_dangerous.size == network.routes.size
+  // A route is dangerous just when one of its own waits is on a cycle.
+  claim every id, route in @network.routes {
+    @is_dangerous[id] == cycles.is_in_cycle(@network, route)
+  }
+
   // A route without escapes only ever waits for buffers on lower levels.
   claim every id, route in @network.routes {
     @is_dangerous[id] or every hop in 1..route.hops.size {
@@ -27,7 +33,11 @@ pub type Plan {
   }
 
 pub fn Plan.new(take network: Network) -> Plan {
+  claim result.network == network
   claim if not result.is_dangerous.has(true) { result.escapes.lanes.is_empty() }
+
+  // Routes that are already free of cycles get no extra lanes.
+  claim if not cycles.has_cycle(network) { result.escapes.lanes.is_empty() }
 
   graph = Dependencies(network)
   is_dangerous = network.routes.map(route => graph.is_dangerous(route))
