@@ -1,5 +1,7 @@
 // Spanning trees, and the up-then-down routing that escape lanes follow. A message climbs until its
 // destination is below it, and then only descends, so lanes can't wait on each other in a circle.
+part proofs/forest
+
 import graph { Graph }
 import ./network { Node }
 
@@ -11,23 +13,95 @@ pub data Lane { from: Node, to: Node, direction: Direction }
 
 // Nodes are numbered in preorder, so that a node's subtree has the numbers `number..end`. This
 // takes the place of a routing table for each pair of nodes.
-data Place { parent: Node? = none, children: List<Node> = [], number: u32 = 0, end: u32 = 0 }
+data Place {
+  parent: Node? = none,
+  children: List<Node> = [],
+  root: Node = 0,
+  number: u32 = 0,
+  end: u32 = 0,  // This stays 0 for a node that's in no tree.
+}
 
-pub type Forest { places: List<Place>, pub readonly roots: List<Node> }
-  where every node in 0..places.size { is_in_preorder(places, places[node]) }
+// Building the trees isn't proved, so the `where` checks all that the proofs rely on.
+pub type Forest { places: List<Place>, preorder: List<Node>, pub readonly roots: List<Node> }
+  where every node in 0..places.size { is_in_preorder(places, preorder, node) }
+  claim every node in 0..@places.size { is_placed(@places, @preorder, node) }
 
-fn is_in_preorder(places: [Place], place: Place) -> Bool {
-  if place.parent is some(parent) {
-    if parent >= places.size or places[parent].number >= place.number { return false }
+fn is_in_preorder(places: [Place], preorder: [Node], node: Size) -> Bool {
+  claim if result { is_placed(places, preorder, node) }
+
+  place = places.get(node) else return false
+  if place.end == 0 { return place.parent is none and place.children.is_empty() }
+  if preorder.get(place.number) != node { return false }
+
+  root = places.get(place.root) else return false
+  if root.parent is not none or not root.number <= place.number < root.end { return false }
+  if place.parent is some(above) {
+    parent = places.get(above) else return false
+    if parent.root != place.root or parent.number >= place.number { return false }
+    if parent.end < place.end { return false }
+  } else if place.root != node {
+    return false
   }
 
-  place.children.all(child => child < places.size and places[child].number > place.number)
+  // Its children's subtrees follow it with no gaps, and fill the rest of its own.
+  var next_number = Int(place.number) + 1
+  for at, below in place.children {
+    invariant place.number < next_number
+    invariant every i in 0..at { is_child(places, node, i) }
+    invariant next_number == first_number(places, node, at)
+    invariant every i in 0..at { places[place.children[i]].end <= next_number }
+
+    child = places.get(below) else return false
+    if child.parent != node or child.number != next_number { return false }
+    if child.end <= child.number { return false }
+    next_number = child.end
+  }
+
+  next_number == place.end
 }
 
 pub fn Forest.is_below(self, node: Node, top: Node) -> Bool {
   node < @places.size
     and top < @places.size
     and @places[top].number <= @places[node].number < @places[top].end
+}
+
+// Whether both nodes are in one tree.
+pub fn Forest.are_joined(self, a: Node, b: Node) -> Bool {
+  a < @places.size
+    and b < @places.size
+    and @places[a].end > 0
+    and @places[b].end > 0
+    and @places[a].root == @places[b].root
+}
+
+pub spec fn Forest.node_count(self) -> Int { @places.size }
+
+// An edge of a tree is named by its lower node.
+pub spec fn Lane.lower(self) -> Node {
+  if @direction is :up { @from } else { @to }
+}
+
+pub spec fn Lane.upper(self) -> Node {
+  if @direction is :up { @to } else { @from }
+}
+
+// Whether the lane runs along an edge of a tree, in the direction that it says.
+pub spec fn Forest.has_edge(self, lane: Lane) -> Bool {
+  @places.get(lane.lower()) is some(place) and place.parent == lane.upper()
+}
+
+// The path between two nodes of a tree climbs out of each subtree that has only its start, and goes
+// down into each that has only its end.
+pub spec fn Forest.is_on_path(self, lane: Lane, start: Node, end: Node) -> Bool {
+  @has_edge(lane)
+    and @is_below(start, lane.lower()) == (lane.direction is :up)
+    and @is_below(end, lane.lower()) == (lane.direction is :down)
+}
+
+// How many lanes are on that path.
+pub spec fn Forest.distance(self, start: Node, end: Node) -> Int {
+  range_list(0, @places.size).count(top => separates(@places, top, start, end))
 }
 
 // Whether a message for this destination could be in this lane.
@@ -44,11 +118,46 @@ pub spec fn Forest.rank(self, lane: Lane) -> Int {
   if lane.direction is :up { number } else { -1 - number }
 }
 
+// How many of a node's children have subtrees that end before this number.
+fn Forest.children_before(self, node: Node, number: u32) -> Size {
+  proved require node < @places.size
+  claim never panics
+  claim terminates
+  claim result <= @places[node].children.size
+  claim if @places[node].number < number < @places[node].end {
+    @places[node].children.get(result) is some(child)
+      and @places[child].number <= number < @places[child].end
+  }
+
+  children = @places[node].children
+  prove every i, child in children {
+    child < @places.size
+      and @places[child].number == first_number(@places, node, i)
+      and @places[child].end == first_number(@places, node, i + 1)
+  } by {
+    prove is_child(@places, node, i)
+  }
+
+  children.partition_point(child => @places[child].end <= number)
+}
+
 // The first lane on the path between two different nodes of one tree.
 pub fn Forest.next_lane(self, at: Node, destination: Node) -> Lane {
   claim result.from == at and @may_carry(result, destination)
   claim every held: Lane {
     if held.to == at and @may_carry(held, destination) { @rank(result) < @rank(held) }
+  }
+
+  // What's left of the path is the same, but for this lane.
+  claim if @are_joined(at, destination) and at != destination {
+    @are_joined(result.to, destination)
+      and @distance(result.to, destination) == @distance(at, destination) - 1
+      and every lane: Lane {
+        @is_on_path(lane, at, destination)
+          == (lane == result or @is_on_path(lane, result.to, destination))
+      }
+  } by {
+    shortens_path(self, result, destination)
   }
 
   place = @places[at]
@@ -57,8 +166,7 @@ pub fn Forest.next_lane(self, at: Node, destination: Node) -> Lane {
     return Lane { from: at, to: parent, direction: :up }
   }
 
-  number = @places[destination].number
-  child = place.children[place.children.partition_point(each => @places[each].end <= number)]
+  child = place.children[@children_before(at, @places[destination].number)]
   if not @is_below(destination, child) { panic("a node's children divide up its subtree") }
   Lane { from: at, to: child, direction: :down }
 }
@@ -113,18 +221,19 @@ fn search_from_middle(links: Graph, start: Node, edit is_seen: [Bool]) -> List<V
   visits
 }
 
-// Adds the tree that a search found, numbered from `first_number`, and returns the next number.
-fn plant(edit places: [Place], visits: [Visit], first_number: u32) -> u32 {
+// Adds the tree that a search found, and numbers its nodes as it adds them to `preorder`.
+fn plant(edit places: [Place], visits: [Visit], edit preorder: List<Node>) {
   for visit in visits {
     places[visit.node].parent = visit.parent
+    places[visit.node].root = visits[0].node
     if visit.parent is some(parent) { places[parent].children.push(visit.node) }
   }
 
-  var next_number = first_number, stack: List<Node> = [visits[0].node]
+  var stack: List<Node> = [visits[0].node]
   while stack.pop() is some(node) {
-    places[node].number = next_number
-    next_number += 1
-    places[node].end = next_number
+    places[node].number = u32(preorder.size)
+    preorder.push(node)
+    places[node].end = u32(preorder.size)
     for child in reverse places[node].children { stack.push(child) }
   }
 
@@ -132,25 +241,25 @@ fn plant(edit places: [Place], visits: [Visit], first_number: u32) -> u32 {
     parent = visit.parent else continue
     places[parent].end = max(places[parent].end, places[visit.node].end)
   }
-
-  next_number
 }
 
 // Makes a tree for each group of nodes that these two-way links connect.
 pub fn Forest.spanning(node_count: Size, links: [(Int, Int)]) -> Forest {
+  claim result.node_count() == node_count
+
   both_ways = Graph.from_edges(node_count, links + links.map(((a, b)) => (b, a))) else {
     panic("a graph holds at most 2^30 nodes and links")
   }
 
   var places = List.filled(node_count, Place {}), is_seen = List.filled(node_count, false)
-  var roots = List<Node>(), next_number: u32 = 0
+  var roots = List<Node>(), preorder = List<Node>()
   for node in 0..node_count {
     is_planted = places[node].end > 0
     if is_planted or both_ways.successors(node).is_empty() { continue }
     visits = search_from_middle(both_ways, Node(node), edit is_seen)
     roots.push(visits[0].node)
-    next_number = plant(edit places, visits, next_number)
+    plant(edit places, visits, edit preorder)
   }
 
-  Forest { places, roots }
+  Forest { places, preorder, roots }
 }

@@ -1,0 +1,139 @@
+// Why the numbering that's checked at run time makes `next_lane` follow the path in the tree.
+part of forest
+
+// The number that a node's child `i` should have, which follows the subtree of the child before.
+spec fn first_number(places: [Place], node: Int, i: Int) -> Int {
+  place = places.get(node) else return 0
+  before = place.children.get(i - 1) else return place.number + 1
+  Int(places.get(before)?.end else 0)
+}
+
+spec fn is_child(places: [Place], node: Int, i: Int) -> Bool {
+  places.get(node) is some(place)
+    and place.children.get(i) is some(below)
+    and places.get(below) is some(child)
+    and child.parent == node
+    and child.number == first_number(places, node, i)
+    and place.number < child.number < child.end
+}
+
+spec fn is_placed(places: [Place], preorder: [Node], node: Int) -> Bool {
+  place = places.get(node) else return false
+  if place.end == 0 { return place.parent is none and place.children.is_empty() }
+  preorder.get(place.number) == node
+    and place.number < place.end
+    and places.get(place.root) is some(root)
+    and root.parent is none
+    and root.number <= place.number < root.end
+    and (match place.parent {
+      none => place.root == node
+      some(above) => places.get(above) is some(parent)
+        and parent.root == place.root
+        and parent.number < place.number
+        and place.end <= parent.end
+    })
+    and (every i in 0..place.children.size { is_child(places, node, i) })
+    and first_number(places, node, place.children.size) == place.end
+}
+
+spec fn is_within(places: [Place], node: Int, top: Int) -> Bool {
+  places.get(node) is some(place)
+    and places.get(top) is some(above)
+    and above.number <= place.number < above.end
+}
+
+spec fn separates(places: [Place], top: Int, a: Int, b: Int) -> Bool {
+  is_within(places, a, top) != is_within(places, b, top)
+}
+
+// Which of a node's first `count` children has this number in its subtree.
+spec fn find_child(places: [Place], node: Int, count: Int, number: Int) -> Int {
+  claim if count >= 0
+      and first_number(places, node, 0) <= number < first_number(places, node, count) {
+    0 <= result < count
+      and first_number(places, node, result) <= number < first_number(places, node, result + 1)
+  }
+
+  if count <= 1 or first_number(places, node, count - 1) <= number { return count - 1 }
+  find_child(places, node, count - 1, number)
+}
+
+// A node's parent and its whole subtree are inside any other subtree that the node is in.
+proof fn subtrees_nest(forest: Forest, node: Node, top: Node) {
+  require is_within(forest.places, node, top), forest.places[node].end > 0
+  decreases forest.places[node].number - forest.places[top].number
+  claim forest.places[node].end <= forest.places[top].end
+  claim node == top
+    or (forest.places[node].parent is some(parent) and is_within(forest.places, parent, top))
+
+  places = forest.places
+  prove is_placed(places, forest.preorder, node) and is_placed(places, forest.preorder, top)
+  if node != top {
+    i = find_child(places, top, places[top].children.size, places[node].number)
+    prove is_child(places, top, i)
+    child = places[top].children[i]
+    prove is_placed(places, forest.preorder, child)
+    subtrees_nest(forest, node, child)
+  }
+}
+
+// Crossing an edge enters or leaves the subtree below it, and no other.
+proof fn edge_separates(forest: Forest, lane: Lane) {
+  require forest.has_edge(lane)
+  claim forest.are_joined(lane.from, lane.to)
+  claim is_within(forest.places, lane.lower(), lane.lower())
+  claim every top: Int {
+    separates(forest.places, top, lane.from, lane.to) == (top == lane.lower())
+  }
+
+  places = forest.places
+  prove is_placed(places, forest.preorder, lane.lower())
+    and is_placed(places, forest.preorder, lane.upper())
+  prove every top: Node {
+    separates(places, top, lane.from, lane.to) == (top == lane.lower())
+  } by {
+    if is_within(places, lane.lower(), top) { subtrees_nest(forest, lane.lower(), top) }
+    if is_within(places, lane.upper(), top) { subtrees_nest(forest, lane.upper(), top) }
+  }
+}
+
+proof fn shortens_path(forest: Forest, first: Lane, destination: Node) {
+  require forest.are_joined(first.from, destination), forest.has_edge(first)
+  require forest.is_below(destination, first.lower()) == (first.direction is :down)
+  claim forest.are_joined(first.to, destination)
+  claim forest.distance(first.to, destination) == forest.distance(first.from, destination) - 1
+  claim every lane: Lane {
+    forest.is_on_path(lane, first.from, destination)
+      == (lane == first or forest.is_on_path(lane, first.to, destination))
+  }
+
+  edge_separates(forest, first)
+  count_differs_at(
+    range_list(0, forest.places.size),
+    first.lower(),
+    top => separates(forest.places, top, first.from, destination),
+    top => separates(forest.places, top, first.to, destination),
+  )
+}
+
+// Between two different nodes of a tree, there's always a next lane.
+pub proof fn has_next_lane(forest: Forest, at: Node, destination: Node) {
+  require forest.are_joined(at, destination), at != destination
+  claim forest.next_lane(at, destination) returns _
+
+  places = forest.places
+  prove is_placed(places, forest.preorder, at) and is_placed(places, forest.preorder, destination)
+  if forest.is_below(destination, at) { prove places[destination].number > places[at].number }
+}
+
+// No path has as many lanes as there are nodes.
+pub proof fn paths_are_short(forest: Forest, start: Node, end: Node) {
+  require forest.are_joined(start, end)
+  claim 0 <= forest.distance(start, end) < forest.node_count()
+  claim if start == end { forest.distance(start, end) == 0 }
+
+  places = forest.places
+  prove is_placed(places, forest.preorder, start) and is_placed(places, forest.preorder, end)
+  prove not separates(places, places[start].root, start, end)
+  prove range_list(0, places.size)[places[start].root] == places[start].root
+}
