@@ -172,8 +172,22 @@ pub fn Forest.next_lane(self, at: Node, destination: Node) -> Lane {
 }
 
 pub fn Forest.path(self, from: Node, destination: Node) -> List<Lane> {
+  claim if @are_joined(from, destination) {
+    result.size == @distance(from, destination)
+      and every lane: Lane { result.has(lane) == @is_on_path(lane, from, destination) }
+  }
+
   var lanes = List<Lane>(), at = from
   while at != destination {
+    invariant if @are_joined(from, destination) {
+      @are_joined(at, destination)
+        and lanes.size + @distance(at, destination) == @distance(from, destination)
+        and every lane: Lane {
+          (lanes.has(lane) or @is_on_path(lane, at, destination))
+            == @is_on_path(lane, from, destination)
+        }
+    }
+
     lane = @next_lane(at, destination)
     lanes.push(lane)
     at = lane.to
@@ -184,15 +198,35 @@ pub fn Forest.path(self, from: Node, destination: Node) -> List<Lane> {
 
 data Visit { node: Node, parent: Node?, distance: Int }
 
+spec fn are_over_links(visits: [Visit], links: Graph) -> Bool {
+  every visit in visits {
+    if visit.parent is some(parent) { links.has_edge(parent, visit.node) }
+  }
+}
+
+spec fn has_linked_parents(places: [Place], links: Graph) -> Bool {
+  every node, place in places {
+    if place.parent is some(parent) {
+      node <= u32.max_value() and links.has_edge(parent, u32(node))
+    }
+  }
+}
+
 // Searches breadth first. `is_seen` is scratch space that's all false before and after, so that a
 // search only costs as much as its own tree.
 fn search(links: Graph, start: Node, edit is_seen: [Bool]) -> List<Visit> {
+  claim are_over_links(result, links)
+
   var visits: List<Visit> = [Visit { node: start, parent: none, distance: 0 }], done = 0
   is_seen[start] = true
   while done < visits.size {
+    invariant are_over_links(visits, links)
+
     visit = visits[done]
     done += 1
     for node in links.successors(visit.node) {
+      invariant are_over_links(visits, links)
+
       if is_seen[node] { continue }
       is_seen[node] = true
       visits.push(Visit { node, parent: visit.node, distance: visit.distance + 1 })
@@ -206,6 +240,8 @@ fn search(links: Graph, start: Node, edit is_seen: [Bool]) -> List<Visit> {
 // Searches from near the middle of `start`'s component, which keeps detours short. The exact middle
 // would take a search from every node, so this takes the node that's closest to a few outliers.
 fn search_from_middle(links: Graph, start: Node, edit is_seen: [Bool]) -> List<Visit> {
+  claim are_over_links(result, links)
+
   var visits = search(links, start, edit is_seen), farthest = Map<Node, Int>()
   for _ in 0..root_search_rounds {
     var best = (Int.max_value(), start)
@@ -223,6 +259,12 @@ fn search_from_middle(links: Graph, start: Node, edit is_seen: [Bool]) -> List<V
 
 // Adds the tree that a search found, and numbers its nodes as it adds them to `preorder`.
 fn plant(edit places: [Place], visits: [Visit], edit preorder: List<Node>) {
+  claim places.size == (old places).size
+  claim every node, place in places {
+    place.parent == (old places)[node].parent
+      or any visit in visits { visit.node == node and visit.parent == place.parent }
+  }
+
   for visit in visits {
     places[visit.node].parent = visit.parent
     places[visit.node].root = visits[0].node
@@ -246,6 +288,11 @@ fn plant(edit places: [Place], visits: [Visit], edit preorder: List<Node>) {
 // Makes a tree for each group of nodes that these two-way links connect.
 pub fn Forest.spanning(node_count: Size, links: [(Int, Int)]) -> Forest {
   claim result.node_count() == node_count
+  claim every lane: Lane {
+    if result.has_edge(lane) {
+      links.has((Int(lane.from), Int(lane.to))) or links.has((Int(lane.to), Int(lane.from)))
+    }
+  }
 
   both_ways = Graph.from_edges(node_count, links + links.map(((a, b)) => (b, a))) else {
     panic("a graph holds at most 2^30 nodes and links")
@@ -254,6 +301,8 @@ pub fn Forest.spanning(node_count: Size, links: [(Int, Int)]) -> Forest {
   var places = List.filled(node_count, Place {}), is_seen = List.filled(node_count, false)
   var roots = List<Node>(), preorder = List<Node>()
   for node in 0..node_count {
+    invariant places.size == node_count and has_linked_parents(places, both_ways)
+
     is_planted = places[node].end > 0
     if is_planted or both_ways.successors(node).is_empty() { continue }
     visits = search_from_middle(both_ways, Node(node), edit is_seen)
