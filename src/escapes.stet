@@ -2,8 +2,10 @@
 //
 // Three things keep the added space small. The trees span only the links over which dangerous
 // routes are forwarded, a lane is added only if some message could use it, and each has one slot.
+part proofs/escapes
+
 import ./forest { Forest, Lane }
-import ./network { Capacity, Network, Node }
+import ./network { Capacity, Network, Node, Route }
 
 pub const lane_capacity: Capacity = 1
 
@@ -33,6 +35,51 @@ pub type Escapes {
   pub readonly detours: Detours = Detours {},
   positions: List<Size?>,  // Where each lane is in `lanes`, by its `key`.
 }
+  claim @positions.size == 2 * @forest.node_count()
+  claim every position, lane in @lanes {
+    @forest.has_edge(lane) and @positions.get(key(lane)) is some(some(found)) and found == position
+  }
+  claim every lane_key, found in @positions {
+    if found is some(position) { @lanes.get(position) is some(lane) and key(lane) == lane_key }
+  }
+
+// Whether all of the lanes from this node to this destination have been added.
+pub spec fn Escapes.serves(self, at: Node, destination: Node) -> Bool {
+  @forest.are_joined(at, destination) and every lane: Lane {
+    if @forest.is_on_path(lane, at, destination) { @lanes.has(lane) }
+  }
+}
+
+// Whether a message on this route can escape at every node that forwards it.
+pub spec fn Escapes.serves_route(self, network: Network, route: Route) -> Bool {
+  every hop in 1..route.hops.size {
+    network.channels.get(route.hops[hop]) is some(channel)
+      and @serves(channel.from, route.destination)
+  }
+}
+
+// Whether a message that escapes from a dangerous route could use this lane.
+pub spec fn is_needed(forest: Forest, lane: Lane, network: Network, is_dangerous: [Bool]) -> Bool {
+  any at: Node {
+    any destination: Node {
+      is_escape_point(network, is_dangerous, at, destination)
+        and forest.is_on_path(lane, at, destination)
+    }
+  }
+}
+
+spec fn is_escape_point(
+  network: Network,
+  is_dangerous: [Bool],
+  at: Node,
+  destination: Node,
+) -> Bool {
+  any id, route in network.routes {
+    is_dangerous.get(id) == true
+      and route.destination == destination
+      and any hop in 1..route.hops.size { network.channels.get(route.hops[hop])?.from == at }
+  }
+}
 
 // A tree's edge is named by its lower node, so keys are less than twice the number of nodes.
 fn key(lane: Lane) -> Int {
@@ -43,10 +90,16 @@ fn key(lane: Lane) -> Int {
 }
 
 pub fn Escapes.position(self, lane: Lane) -> Size {
+  claim if @lanes.has(lane) { @lanes.get(result) == lane }
+
   @positions[key(lane)] else panic("every lane on the path from an escape point has been added")
 }
 
 fn Escapes.add(edit self, lane: Lane) {
+  proved require @forest.has_edge(lane)
+  claim @forest == old @forest
+  claim every each: Lane { @lanes.has(each) == (each == lane or (old @lanes).has(each)) }
+
   if @positions[key(lane)] is not none { return }
   @positions[key(lane)] = @lanes.size
   @lanes.push(lane)
@@ -58,16 +111,50 @@ data Reached { destination: Node, hops: Int }
 // Adds the lanes from a node to a destination, and returns how many hops they take. It stops where
 // it joins an earlier path, so all the paths to one destination visit each node at most once.
 fn Escapes.connect(edit self, from: Node, destination: Node, edit reached: [Reached]) -> Int {
+  require @forest.are_joined(from, destination)
+  proved require are_reached(self, reached) and reached[destination].destination == destination
+  claim are_reached(self, reached) and reached[destination].destination == destination
+  claim @forest == old @forest and result == @forest.distance(from, destination)
+  claim every lane: Lane {
+    @lanes.has(lane) == ((old @lanes).has(lane) or @forest.is_on_path(lane, from, destination))
+  }
+
   var at = from, passed = List<Node>()
   while reached[at].destination != destination {
+    invariant @forest == old @forest and @forest.are_joined(at, destination)
+    invariant every lane: Lane {
+      if (old @lanes).has(lane) { @lanes.has(lane) }
+    }
+
+    invariant every lane: Lane {
+      (@lanes.has(lane) or @forest.is_on_path(lane, at, destination))
+        == ((old @lanes).has(lane) or @forest.is_on_path(lane, from, destination))
+    }
+
+    invariant passed.size + @forest.distance(at, destination) == @forest.distance(from, destination)
+    invariant is_inside_path(@forest, at, from, destination)
+    invariant every i, node in passed {
+      node != destination
+        and is_inside_path(@forest, node, from, destination)
+        and i + @forest.distance(node, destination) == @forest.distance(from, destination)
+    }
+
     lane = @forest.next_lane(at, destination)
     @add(lane)
     passed.push(at)
     at = lane.to
   }
 
+  prove are_reached(self, reached) by { more_lanes_still_reach(old self, self, reached) }
+  prove @serves(at, destination)
+  prove @serves(from, destination)
+  prove every node in passed { @serves(node, destination) }
+
   var hops = reached[at].hops
-  for node in reverse passed {
+  for i, node in reverse passed {
+    invariant are_reached(self, reached) and reached[destination].destination == destination
+    invariant i + hops == @forest.distance(from, destination)
+
     hops += 1
     reached[node] = Reached { destination, hops }
   }
@@ -75,47 +162,130 @@ fn Escapes.connect(edit self, from: Node, destination: Node, edit reached: [Reac
   hops
 }
 
-// A route's first hop needs no escape, since a message that's waiting to enter holds no buffer.
-pub fn Escapes.new(network: Network, is_dangerous: [Bool]) -> Escapes {
+// Groups the escape points by destination. A route's first hop needs no escape, since a message
+// that's waiting to enter holds no buffer.
+fn escape_points(network: Network, is_dangerous: [Bool]) -> Map<Node, List<EscapePoint>> {
   require is_dangerous.size == network.routes.size
+  claim are_escape_points(network, is_dangerous, result)
+  claim every id, route in network.routes {
+    if is_dangerous[id] { has_points(result, network, route, route.hops.size) }
+  }
 
-  // A network with no dangerous route gets no lanes.
-  claim if not is_dangerous.has(true) { result.lanes.is_empty() }
-
-  var points = Map<Node, List<EscapePoint>>(), is_used = List.filled(network.channels.size, false)
+  var points = Map<Node, List<EscapePoint>>()
   for id, route in network.routes {
+    invariant are_escape_points(network, is_dangerous, points)
+    invariant every done in 0..id {
+      if is_dangerous[done] {
+        has_points(points, network, network.routes[done], network.routes[done].hops.size)
+      }
+    }
+
     if not is_dangerous[id] { continue }
+    spec before = points
     edit same_destination = points.get_or_insert(route.destination, [])
+    spec earlier = same_destination
     for hop in 1..route.hops.size {
-      is_used[route.hops[hop]] = true
-      at = network.channels[route.hops[hop]].from
+      invariant every point in same_destination {
+        is_escape_point(network, is_dangerous, point.at, route.destination)
+      }
+
+      invariant every at: Node {
+        if is_among(earlier, at) { is_among(same_destination, at) }
+      }
+
+      invariant every done in 1..hop {
+        is_among(same_destination, network.channels[route.hops[done]].from)
+      }
+
       same_destination.push(EscapePoint {
         route: u32(id),
-        at,
+        at: network.channels[route.hops[hop]].from,
         hops_left: u32(route.hops.size - hop),
       })
     }
   }
 
-  var links = List<(Int, Int)>()
+  points
+}
+
+// The links over which dangerous routes are forwarded.
+fn dangerous_links(network: Network, is_dangerous: [Bool]) -> List<(Int, Int)> {
+  claim every (from, to) in result { network.are_linked(from, to) }
+
+  var is_used = List.filled(network.channels.size, false), links = List<(Int, Int)>()
+  for id, route in network.routes {
+    if not is_dangerous[id] { continue }
+    for channel in route.hops[1..] { is_used[channel] = true }
+  }
+
   for id, channel in network.channels {
     if is_used[id] { links.push((Int(channel.from), Int(channel.to))) }
   }
 
+  links
+}
+
+pub fn Escapes.new(network: Network, is_dangerous: [Bool]) -> Escapes {
+  require is_dangerous.size == network.routes.size
+
+  // Every lane that a dangerous route could use is added, and no other.
+  claim every id, route in network.routes {
+    if is_dangerous[id] { result.serves_route(network, route) }
+  }
+
+  claim every lane in result.lanes { is_needed(result.forest, lane, network, is_dangerous) }
+
+  // A network with no dangerous route gets no lanes.
+  claim if not is_dangerous.has(true) { result.lanes.is_empty() }
+
+  claim result.forest.node_count() == network.names.size
+  claim every lane in result.lanes { network.are_linked(lane.from, lane.to) }
+
   node_count = network.names.size
   var escapes = Escapes {
-    forest: Forest.spanning(node_count, links),
+    forest: Forest.spanning(node_count, dangerous_links(network, is_dangerous)),
     positions: List<Size?>.filled(2 * node_count, none),
   }
 
+  spec trees = escapes.forest
+  points = escape_points(network, is_dangerous)
   var reached = List.filled_by(node_count, node => Reached { destination: Node(node), hops: 0 })
   for destination, same_destination in points {
+    invariant escapes.forest == trees and are_reached(escapes, reached)
+    invariant every lane in escapes.lanes { is_needed(trees, lane, network, is_dangerous) }
+    invariant every done, its_points in points {
+      _rest.has(done) or every point in its_points { escapes.serves(point.at, done) }
+    }
+
+    spec before = escapes
     reached[destination] = Reached { destination, hops: 0 }
-    for point in same_destination {
+    for i, point in same_destination {
+      invariant escapes.forest == trees and are_reached(escapes, reached)
+      invariant reached[destination].destination == destination
+      invariant every lane in escapes.lanes { is_needed(trees, lane, network, is_dangerous) }
+      invariant every lane in before.lanes { escapes.lanes.has(lane) }
+      invariant every done in same_destination[..i] { escapes.serves(done.at, destination) }
+
       hops = escapes.connect(point.at, destination, edit reached)
       escapes.detours.add(point, hops)
     }
   }
 
   escapes
+}
+
+// However many links and routes they have, n nodes gain at most 2(n - 1) lanes.
+pub proof fn lanes_are_few(escapes: Escapes) {
+  claim escapes.lanes.size <= max(2 * (escapes.forest.node_count() - 1), 0)
+
+  // No lane is named by a root, which leaves two keys unused.
+  if escapes.lanes.first() is some(first) {
+    root = escapes.forest.root_above(first)
+    pigeonhole_in_range(
+      escapes.lanes,
+      lane => if lane.lower() > root { key(lane) - 2 } else { key(lane) },
+      0,
+      2 * (escapes.forest.node_count() - 1),
+    )
+  }
 }

@@ -91,6 +91,16 @@ pub spec fn Forest.has_edge(self, lane: Lane) -> Bool {
   @places.get(lane.lower()) is some(place) and place.parent == lane.upper()
 }
 
+pub spec fn Forest.root_above(self, edge: Lane) -> Int {
+  claim if @has_edge(edge) {
+    0 <= result < @places.size and every lane: Lane {
+      if @has_edge(lane) { lane.lower() != result }
+    }
+  }
+
+  Int(@places.get(edge.lower())?.root else 0)
+}
+
 // The path between two nodes of a tree climbs out of each subtree that has only its start, and goes
 // down into each that has only its end.
 pub spec fn Forest.is_on_path(self, lane: Lane, start: Node, end: Node) -> Bool {

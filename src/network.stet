@@ -33,6 +33,12 @@ pub spec fn is_path(channels: [Channel], route: Route) -> Bool {
     }
 }
 
+pub spec fn Network.are_linked(self, a: Int, b: Int) -> Bool {
+  any channel in @channels {
+    (channel.from == a and channel.to == b) or (channel.from == b and channel.to == a)
+  }
+}
+
 pub fn Network.slot_count(self) -> Int { @channels.sum(channel => Int(channel.capacity)) }
 
 pub fn Network.hop_name(self, from: Node, to: Node) -> Text { "{@names[from]}->{@names[to]}" }
