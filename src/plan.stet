@@ -32,9 +32,19 @@ pub type Plan {
     }
   }
 
+  // Every lane that a dangerous route could use has been added, and no other.
+  claim every id, route in @network.routes {
+    if @is_dangerous[id] { @escapes.serves_route(@network, route) }
+  }
+  claim every lane in @escapes.lanes {
+    escapes.is_needed(@escapes.forest, lane, @network, @is_dangerous)
+      and @network.are_linked(lane.from, lane.to)
+  }
+  claim if not @is_dangerous.has(true) { @escapes.lanes.is_empty() }
+  claim @escapes.forest.node_count() == @network.names.size
+
 pub fn Plan.new(take network: Network) -> Plan {
   claim result.network == network
-  claim if not result.is_dangerous.has(true) { result.escapes.lanes.is_empty() }
 
   // Routes that are already free of cycles get no extra lanes.
   claim if not cycles.has_cycle(network) { result.escapes.lanes.is_empty() }
@@ -44,17 +54,53 @@ pub fn Plan.new(take network: Network) -> Plan {
   Plan { escapes: Escapes(network, is_dangerous), network, graph, is_dangerous }
 }
 
+// Lanes add at most 2(n - 1) slots to a network of n nodes.
+pub proof fn added_space_is_small(plan: Plan) {
+  require plan.network.names.size >= 1
+  claim plan.escapes.lanes.sum(lane => plan.channel(:escape(lane)).capacity)
+    <= 2 * (plan.network.names.size - 1)
+
+  escapes.lanes_are_few(plan.escapes)
+}
+
+pub spec fn Plan.has(self, buffer: Buffer) -> Bool {
+  match buffer {
+    :main(id) => id < @network.channels.size
+    :escape(lane) => @escapes.lanes.has(lane)
+  }
+}
+
 // Buffers are numbered from 0: first the network's own, and then the lanes.
+pub spec fn Plan.is_number_of(self, number: Int, buffer: Buffer) -> Bool {
+  match buffer {
+    :main(id) => id < @network.channels.size and number == id
+    :escape(lane) => @escapes.lanes.get(number - @network.channels.size) == lane
+  }
+}
+
 pub fn Plan.buffers(self) -> List<Buffer> {
+  claim result.size == @network.channels.size + @escapes.lanes.size
+  claim every number, buffer in result { @is_number_of(number, buffer) }
+
   List.filled_by(@network.channels.size, id => Buffer.main(ChannelId(id)))
     + @escapes.lanes.map(lane => Buffer.escape(lane))
 }
 
 pub fn Plan.number(self, buffer: Buffer) -> Size {
+  claim if @has(buffer) { @is_number_of(result, buffer) }
+
   match buffer {
     :main(id) => id
     :escape(lane) => @network.channels.size + @escapes.position(lane)
   }
+}
+
+// Each buffer has a number of its own, which is its place in `buffers`.
+pub proof fn numbers_are_distinct(plan: Plan, a: Buffer, b: Buffer) {
+  require plan.has(a), plan.has(b)
+  claim plan.number(a) returns _
+  claim (plan.number(a) == plan.number(b)) == (a == b)
+  claim if plan.buffers() returns buffers { buffers.get(plan.number(a)) == a }
 }
 
 pub fn Plan.channel(self, buffer: Buffer) -> Channel {
@@ -69,8 +115,23 @@ pub spec fn Plan.may_hold(self, buffer: Buffer, route_id: Size, hops: Int) -> Bo
   route = @network.routes.get(route_id) else return false
   match buffer {
     :main(id) => 1 <= hops <= route.hops.size and route.hops[hops - 1] == id
-    :escape(lane) => @escapes.forest.may_carry(lane, route.destination)
+    :escape(lane) => @has(buffer)
+      and @escapes.forest.may_carry(lane, route.destination)
+      and @escapes.serves(lane.to, route.destination)
   }
+}
+
+// The most buffers that a message in this one may still enter. In the lanes it's exact.
+pub spec fn Plan.hops_left(self, buffer: Buffer, route_id: Size, hops: Int) -> Int {
+  route = @network.routes.get(route_id) else return 0
+  match buffer {
+    :main(_) => route.hops.size - hops + @network.names.size - 1
+    :escape(lane) => @escapes.forest.distance(lane.to, route.destination)
+  }
+}
+
+pub spec fn Step.offers(self, buffer: Buffer) -> Bool {
+  self is :forward(next, escape) and (buffer == next or escape == buffer)
 }
 
 // Puts all buffers in one order, with the lanes below the rest.
@@ -90,6 +151,35 @@ pub fn Plan.entry(self, route: Size) -> Buffer {
 
 // Decides what becomes of the message at the head of a buffer.
 pub fn Plan.step(self, held: Buffer, message: Message) -> Step {
+  // A message is delivered at its destination, and nowhere else.
+  claim (result is :deliver) == (@channel(held).to == @network.routes[message.route].destination)
+
+  // Until it escapes, its first choice is the next buffer on its route.
+  claim if held is :main(_) and result is :forward(next, _) {
+    next == :main(@network.routes[message.route].hops[message.hops])
+  }
+
+  // Each buffer that it's offered exists, starts at the node that holds it, and brings it nearer.
+  claim every offered: Buffer {
+    if @may_hold(held, message.route, message.hops) and result.offers(offered) {
+      @has(offered)
+        and @channel(offered).from == @channel(held).to
+        and @may_hold(offered, message.route, message.hops + 1)
+        and 0
+          <= @hops_left(offered, message.route, message.hops + 1)
+          < @hops_left(held, message.route, message.hops)
+    }
+  } by {
+    if offered is :escape(lane) {
+      forest.paths_are_short(
+        @escapes.forest,
+        @channel(held).to,
+        @network.routes[message.route].destination,
+      )
+      forest.paths_are_short(@escapes.forest, lane.to, @network.routes[message.route].destination)
+    }
+  }
+
   // A message on a dangerous route can always wait for an escape lane, and no other can.
   claim if held is :main(_) and result is :forward(_, escape) {
     if @is_dangerous[message.route] { escape is some(:escape(_)) } else { escape is none }
@@ -121,6 +211,46 @@ pub fn Plan.step(self, held: Buffer, message: Message) -> Step {
   }
 }
 
+// There's always a next step for a message, so deciding it can't panic.
+pub proof fn has_a_step(plan: Plan, held: Buffer, message: Message) {
+  require plan.may_hold(held, message.route, message.hops)
+  claim plan.has(held)
+  claim plan.step(held, message) returns _
+
+  route = plan.network.routes[message.route]
+  at = plan.channel(held).to
+  if at != route.destination and (held is :escape(_) or plan.is_dangerous[message.route]) {
+    prove plan.escapes.serves(at, route.destination)
+    forest.has_next_lane(plan.escapes.forest, at, route.destination)
+  }
+}
+
+// The buffers that a message has entered so far, each of which it was offered in the one before.
+pub spec fn is_journey(plan: Plan, route: Size, serial: Size, buffers: [Buffer]) -> Bool {
+  buffers.first() == plan.entry(route) and every hops in 1..buffers.size {
+    plan.step(buffers[hops - 1], Message { route, serial, hops }).offers(buffers[hops])
+  }
+}
+
+// Whichever choices a message takes, it's soon delivered. It always has a step, and it can only be
+// forwarded so often: its journey is less than n hops longer than its route, for n nodes.
+pub proof fn every_journey_ends(plan: Plan, route: Size, serial: Size, buffers: [Buffer]) {
+  require route < plan.network.routes.size, buffers.size <= 1 << 48
+  require is_journey(plan, route, serial, buffers)
+  claim buffers.size < plan.network.routes[route].hops.size + plan.network.names.size
+  claim plan.may_hold(buffers[buffers.size - 1], route, buffers.size)
+
+  most = plan.network.routes[route].hops.size + plan.network.names.size - 1
+  prove every i in 0..buffers.size {
+    plan.may_hold(buffers[i], route, i + 1)
+      and 0 <= plan.hops_left(buffers[i], route, i + 1) < most - i
+  } by {
+    if i > 0 {
+      has_a_step(plan, buffers[i - 1], Message { route, serial, hops: i })
+    }
+  }
+}
+
 // A full buffer, and the message at its head.
 pub data Head { buffer: Buffer, message: Message }
 
@@ -143,6 +273,7 @@ pub proof fn no_gridlock(plan: Plan, full: [Head]) {
   claim any head in full { has_way_out(plan.step(head.buffer, head.message), full) }
 
   lowest = full[find_lowest(plan, full)]
+  has_a_step(plan, lowest.buffer, lowest.message)
   prove has_way_out(plan.step(lowest.buffer, lowest.message), full)
 }
 
