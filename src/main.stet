@@ -3,6 +3,7 @@ import io
 import system
 import ./cycles
 import ./forwarder { Load }
+import ./ledger { Ledger }
 import ./network
 import ./plan { Plan }
 import ./report { Detail }
@@ -51,6 +52,11 @@ fn check(plan: Plan, detail: Detail) -> Verdict {
 }
 
 fn run(plan: Plan, options: Run, detail: Detail) -> Verdict {
+  // A run only exits with 0 if its ledger shows each message at its destination exactly once.
+  claim if succeeds and result is :safe {
+    any Ledger.audit(ledger) returned _ { ledger.has_no_strays() and ledger.has_no_losses() }
+  }
+
   remedy: Text = if options.no_escape { report.no_remedy } else { report.remedy(plan, detail) }
   io.write_stdout(report.analysis(plan, detail) + remedy)
 

@@ -202,6 +202,6 @@ pub fn conclusion(plan: Plan, outcome: Outcome, ending: Ending, detail: Detail) 
   match ending {
     :drained => "\nEvery message reached its destination exactly once.\n"
     :frozen => gridlock(plan, outcome, detail)
-    :faulty => "\nAUDIT FAILED: messages were lost, repeated or never sent. This is a bug.\n"
+    :faulty => "\nAUDIT FAILED: messages were lost, repeated, stuck or never sent. This is a bug.\n"
   }
 }

@@ -72,11 +72,34 @@ fn Crew.work(self, thread: Size, plan: Plan, load: Load, all_forwarders: [Forwar
   }
 }
 
+// Whether `held` has a message whose first choice is `wanted`, and `wanted` is full.
+spec fn is_blocked_by(plan: Plan, contents: [Fifo], held: Buffer, wanted: Buffer) -> Bool {
+  contents.get(plan.number(held)) is some(fifo)
+    and fifo.messages.first() is some(message)
+    and plan.step(held, message) is :forward(next, _)
+    and next == wanted
+    and contents.get(plan.number(wanted)) is some(ahead)
+    and ahead.messages.size == ahead.capacity
+}
+
 // Follows the waits of the messages that are left until they come full circle.
 fn find_gridlock(plan: Plan, contents: [Fifo]) -> List<Buffer> {
+  claim result.is_empty() == contents.all(fifo => fifo.messages.is_empty())
+  claim every i in 1..result.size { is_blocked_by(plan, contents, result[i - 1], result[i]) }
+  claim result.is_empty() or is_blocked_by(plan, contents, result[result.size - 1], result[0])
+
   stuck = contents.find_where(fifo => not fifo.messages.is_empty()) else return []
   var trail = Map<Buffer, Size>(), at = plan.buffers()[stuck]
   loop {
+    spec passed = trail.entry_list()
+
+    invariant every i, entry in passed { entry.value == i }
+    invariant every i in 1..passed.size {
+      is_blocked_by(plan, contents, passed[i - 1].key, passed[i].key)
+    }
+
+    invariant if passed.last() is some(entry) { is_blocked_by(plan, contents, entry.key, at) }
+
     if trail.get(at) is some(position) { return trail.keys()[position..] }
     trail[at] = trail.size
     message = contents[plan.number(at)].messages[0]
@@ -96,6 +119,9 @@ pub data Outcome {
 }
 
 pub fn run(plan: Plan, load: Load, most_threads: ThreadCount) -> Outcome {
+  claim any Ledger.audit(_) returned audit { audit == result.audit }
+  claim result.gridlock.is_empty() == result.contents.all(fifo => fifo.messages.is_empty())
+
   forwarders = forwarder.for_plan(plan)
   thread_count = min(forwarders.size, most_threads)
   crew = Crew {
@@ -125,8 +151,28 @@ pub type Ending = drained | frozen | faulty
 pub fn Outcome.stuck_count(self) -> Int { @contents.sum(fifo => fifo.messages.size) }
 
 pub fn Outcome.ending(self, plan: Plan, load: Load) -> Ending {
+  spec stuck = @contents.sum(fifo => fifo.messages.size)
+  spec is_accounted_for = @audit.strays == 0 and @audit.delivered + stuck == @audit.accepted
+
+  // A run has drained just when all of its load was accepted and delivered, and nothing else was.
+  claim (result is :drained)
+    == (@audit.strays == 0
+      and @audit.accepted == load.messages_per_route * plan.network.routes.size
+      and @audit.delivered == @audit.accepted
+      and stuck == 0
+      and @gridlock.is_empty())
+
+  // The network is only blamed for a gridlock that it had without lanes, and with nothing lost.
+  claim (result is :frozen)
+    == (is_accounted_for and not @gridlock.is_empty() and not load.may_escape)
+
   if @audit.strays != 0 or @audit.delivered + @stuck_count() != @audit.accepted { return :faulty }
-  if not @gridlock.is_empty() { return :frozen }
+
+  // Lanes leave no way to freeze, so a message that's stuck in spite of them has missed an alert.
+  if not @gridlock.is_empty() {
+    return if load.may_escape { :faulty } else { :frozen }
+  }
+
   is_all_sent = load.messages_per_route.checked_mul(plan.network.routes.size) == @audit.delivered
-  if is_all_sent { :drained } else { :faulty }
+  if is_all_sent and @stuck_count() == 0 { :drained } else { :faulty }
 }

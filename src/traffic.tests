@@ -53,6 +53,24 @@ test "a run that loses, repeats or never sends a message is faulty" {
   expect outcome.ending(plan, load) == :faulty
 }
 
+test "a run that freezes in spite of its lanes is faulty" {
+  plan = Plan(network.parse(samples.triangle))
+  outcome = run(plan, Load { messages_per_route: 5, may_escape: false }, 1)
+  expect outcome.ending(plan, Load { messages_per_route: 5, may_escape: false }) == :frozen
+  expect outcome.ending(plan, Load { messages_per_route: 5, may_escape: true }) == :faulty
+}
+
+test "a run that leaves extra messages in the buffers is faulty" {
+  plan = Plan(network.parse(samples.triangle))
+  outcome = Outcome {
+    ..run(plan, Load { messages_per_route: 5, may_escape: false }, 1),
+    audit: Audit { accepted: 6, delivered: 3, strays: 0 },
+    gridlock: [],
+  }
+
+  expect outcome.ending(plan, Load { messages_per_route: 1 }) == :faulty
+}
+
 test "each node is in the range of the thread that's alerted for it" (
   extra: u8,
   threads: ThreadCount,
