@@ -19,13 +19,38 @@ pub port Buffers {
 pub locked type LockedFifo { fifo: Fifo }
 
 pub LockedFifo is Buffers {
-  fn head(self, _number: Int) -> Message? { @fifo.messages.first() }
-  fn push(edit self, _number: Int, message: Message) -> Pushed { @fifo.push(message) }
-  fn pop(edit self, _number: Int) -> Bool { @fifo.pop() }
+  fn head(self, _number: Int) -> Message? {
+    claim result == @fifo.messages.items().first()
+
+    @fifo.messages.first()
+  }
+
+  fn push(edit self, _number: Int, message: Message) -> Pushed {
+    claim @fifo.capacity == old @fifo.capacity
+    claim @fifo.messages.items()
+      == (old @fifo).messages.items() + if result is :full { [] } else { [message] }
+
+    @fifo.push(message)
+  }
+
+  fn pop(edit self, _number: Int) -> Bool {
+    claim @fifo.capacity == old @fifo.capacity
+    claim @fifo.messages.items() == (old @fifo).messages.items()[1..]
+
+    @fifo.pop()
+  }
+
   fn snapshot(self, _number: Int) -> Fifo { @fifo }
 }
 
 pub fn empty_buffers(plan: Plan) -> List<LockedFifo> {
+  // Each buffer gets the capacity that the file gave it, and a lane gets one slot.
+  claim result.size == plan.network.channels.size + plan.escapes.lanes.size
+  claim every number, buffer in result {
+    buffer.fifo.messages.is_empty()
+      and buffer.fifo.capacity == (plan.network.channels.get(number)?.capacity else 1)
+  }
+
   plan.buffers().map(buffer => LockedFifo { fifo: Fifo(plan.channel(buffer).capacity) })
 }
 
@@ -95,6 +120,29 @@ pub fn Forwarder.start(self, edit outbox: Outbox) {
   }
 }
 
+// Whether this is the message that's next to leave the origin.
+spec fn Origin.has_at_head(self, plan: Plan, message: Message) -> Bool {
+  match self {
+    :buffer(held) => any Buffers.head(number) returned head {
+      number == plan.number(held) and head == message
+    }
+    :source(source) => source.routes.get(source.turn) == message.route
+      and message.serial == source.serial
+      and message.hops == 0
+  }
+}
+
+// What the routing rule says to do with that message.
+spec fn Origin.step(self, plan: Plan, load: Load, message: Message) -> Step {
+  match self {
+    :source(source) => :forward(source.entry, none)
+    :buffer(held) => match plan.step(held, message) {
+      :deliver => :deliver
+      :forward(next, escape) => :forward(next, if load.may_escape { escape } else { none })
+    }
+  }
+}
+
 fn Origin.head(self, plan: Plan, load: Load) -> (Message, Step)? {
   match self {
     :buffer(held) => {
@@ -117,6 +165,17 @@ fn Origin.head(self, plan: Plan, load: Load) -> (Message, Step)? {
 // Lets go of the message that `head` returned. Only this node reads from its buffers, so the head
 // can't have changed since.
 fn Origin.release(edit self, plan: Plan, edit outbox: Outbox) {
+  // A writer that was refused is told that there's room.
+  claim if old self is :buffer(held) {
+    outbox.alerts
+      == old outbox.alerts
+        + if last Buffers.pop returned true {
+          [Alert { node: plan.channel(held).from, event: :room(held) }]
+        } else {
+          []
+        }
+  }
+
   match edit self {
     :buffer(held) => if Buffers.pop(plan.number(held)) {
       outbox.alerts.push(Alert { node: plan.channel(held).from, event: :room(held) })
@@ -129,6 +188,8 @@ fn Origin.release(edit self, plan: Plan, edit outbox: Outbox) {
   }
 }
 
+spec fn Forwarder.is_full(self, buffer: Buffer) -> Bool { @outlets.get(buffer)?.is_full == true }
+
 fn Forwarder.try_send(
   edit self,
   plan: Plan,
@@ -136,6 +197,15 @@ fn Forwarder.try_send(
   message: Message,
   edit outbox: Outbox,
 ) -> Bool {
+  // A reader whose buffer was empty is told that there's a message.
+  claim outbox.alerts
+    == old outbox.alerts
+      + if last Buffers.push returned :at_head {
+        [Alert { node: plan.channel(to).to, event: :arrival(to) }]
+      } else {
+        []
+      }
+
   edit outlet = @outlets.get_or_insert_by(to, () => Outlet {})
   if outlet.is_full { return false }
   match Buffers.push(plan.number(to), Message { ..message, hops: message.hops + 1 }) {
@@ -147,6 +217,9 @@ fn Forwarder.try_send(
   not outlet.is_full
 }
 
+// How many messages the buffers have taken.
+spec fn pushes() -> Int { Buffers.push.calls.count(call => call.result != :full) }
+
 type Attempt = moved | empty | blocked(next: Buffer, escape: Buffer?)
 
 fn Forwarder.try_move(
@@ -156,6 +229,56 @@ fn Forwarder.try_move(
   inlet: Size,
   edit outbox: Outbox,
 ) -> Attempt {
+  require inlet < @inlets.size
+  spec origin = (old @inlets)[inlet].origin
+
+  // A move puts one message in one new place, and takes it from the old one. Any other attempt does
+  // neither, so no message is lost or copied.
+  claim pushes() + Ledger.record_arrival.calls.size == Int(result is :moved)
+  claim Buffers.pop.calls.size + Ledger.record_acceptance.calls.size == Int(result is :moved)
+
+  // What's passed on is the message at the head, to a buffer that the routing rule offers it.
+  claim before Buffers.push(number, sent) {
+    any Origin.head(_) returned some((message, step)) {
+      origin.has_at_head(plan, message)
+        and step == origin.step(plan, load, message)
+        and sent.route == message.route
+        and sent.serial == message.serial
+        and sent.hops == message.hops + 1
+        and step is :forward(next, escape)
+        and (number == plan.number(next) or (escape is some(lane) and number == plan.number(lane)))
+    }
+  }
+
+  // What's delivered is the message at the head, and only if the routing rule says so.
+  claim before Ledger.record_arrival(_, message, route, at, _) {
+    origin.has_at_head(plan, message)
+      and origin.step(plan, load, message) is :deliver
+      and plan.network.routes.get(message.route) == route
+      and at == old @node
+  }
+
+  // A message keeps its slot until it has its new place.
+  claim before Buffers.pop(number) {
+    origin is :buffer(held)
+      and number == plan.number(held)
+      and pushes() + Ledger.record_arrival.calls.size == 1
+  }
+
+  claim before Ledger.record_acceptance(_, route) {
+    origin is :source(source) and source.routes.get(source.turn) == route and pushes() == 1
+  }
+
+  // A blocked message waits for just what the routing rule offers it, and all of that is full.
+  claim if result is :blocked(next, escape) {
+    (any Origin.head(_) returned some((message, _)) {
+      origin.has_at_head(plan, message)
+        and origin.step(plan, load, message) == :forward(next, escape)
+    })
+      and @is_full(next)
+      and @is_full(escape else next)
+  }
+
   (message, step) = @inlets[inlet].origin.head(plan, load) else return :empty
   match step {
     :deliver => {
@@ -179,7 +302,20 @@ fn Forwarder.outlet(self, buffer: Buffer) -> edit Outlet {
   @outlets.get(buffer) else panic("a buffer is only waited for after it has refused a message")
 }
 
+spec fn Forwarder.is_in_line(self, inlet: Size, buffer: Buffer) -> Bool {
+  @outlets.get(buffer) is some(outlet)
+    and @inlets.get(inlet) is some(waiting)
+    and outlet.line.items().has(Ticket { inlet, moves: waiting.moves })
+}
+
 fn Forwarder.take_turn(edit self, plan: Plan, load: Load, inlet: Size, edit outbox: Outbox) {
+  // A blocked message joins the line of each buffer that it could take, escape lane included.
+  claim every Forwarder.try_move(_) returned attempt {
+    if attempt is :blocked(next, escape) {
+      @is_in_line(inlet, next) and @is_in_line(inlet, escape else next)
+    }
+  }
+
   attempt = @try_move(plan, load, inlet, edit outbox)
   @inlets[inlet].is_active = attempt is not :empty
   :blocked(next, escape) = attempt else return

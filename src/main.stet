@@ -2,12 +2,18 @@ import cli
 import io
 import system
 import ./cycles
-import ./forwarder { Load }
+import ./forwarder { Buffers, Forwarder, Load }
 import ./ledger { Ledger }
 import ./network
 import ./plan { Plan }
 import ./report { Detail }
 import ./traffic { ThreadCount }
+
+// Messages only enter, move and leave by `try_move`, so its claims cover all of them.
+claim never uses Buffers.push except [Forwarder.try_move]
+claim never uses Buffers.pop except [Forwarder.try_move]
+claim never uses Ledger.record_acceptance except [Forwarder.try_move]
+claim never uses Ledger.record_arrival except [Forwarder.try_move]
 
 const default_message_total = 100_000
 
