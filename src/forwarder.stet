@@ -89,11 +89,50 @@ pub type Forwarder {
   inlet_of: Map<Buffer, Size> = Map(),
   outlets: Map<Buffer, Outlet> = Map(),
 }
+  // A node goes on taking messages from the same places.
+  claim every method except [outlet] { @is_wired_like(old self) }
+
+spec fn Forwarder.is_wired_like(self, other: Forwarder) -> Bool {
+  @node == other.node
+    and identical(@inlet_of, other.inlet_of)
+    and @inlets.size == other.inlets.size
+    and every index, inlet in @inlets { inlet.origin.is_like(other.inlets[index].origin) }
+}
+
+spec fn Origin.is_like(self, other: Origin) -> Bool {
+  match self {
+    :buffer(_) => other == self
+    :source(source) =>
+      other is :source(its) and its.entry == source.entry and its.routes == source.routes
+  }
+}
+
+// Whether a node may take messages from here: a buffer that leads to it, or routes that start
+// there.
+spec fn Origin.is_at(self, plan: Plan, node: Int) -> Bool {
+  match self {
+    :buffer(held) => plan.has(held) and plan.channel(held).to == node
+    :source(source) => plan.channel(source.entry).from == node
+      and every route in source.routes { plan.entry(route) == source.entry }
+  }
+}
+
+spec fn are_wired(plan: Plan, forwarders: [Forwarder]) -> Bool {
+  forwarders.size == plan.network.names.size and every node, each in forwarders {
+    each.node == node
+      and (every inlet in each.inlets { inlet.origin.is_at(plan, node) })
+      and every held, index in each.inlet_of { each.inlets.get(index)?.origin == :buffer(held) }
+  }
+}
 
 // Returns a forwarder for each node.
 pub fn for_plan(plan: Plan) -> List<Forwarder> {
+  claim are_wired(plan, result)
+
   var forwarders = List.filled_by(plan.network.names.size, node => Forwarder { node: Node(node) })
   for buffer in plan.buffers() {
+    invariant are_wired(plan, forwarders)
+
     edit reader = forwarders[plan.channel(buffer).to]
     reader.inlet_of[buffer] = reader.inlets.size
     reader.inlets.push(Inlet { origin: :buffer(buffer), is_active: false })
@@ -101,10 +140,16 @@ pub fn for_plan(plan: Plan) -> List<Forwarder> {
 
   var routes_by_entry = Map<Buffer, List<Size>>()
   for route in 0..plan.network.routes.size {
+    invariant every entry, routes in routes_by_entry {
+      every each in routes { plan.entry(each) == entry }
+    }
+
     routes_by_entry.get_or_insert(plan.entry(route), []).push(route)
   }
 
   for entry, routes in routes_by_entry {
+    invariant are_wired(plan, forwarders)
+
     edit writer = forwarders[plan.channel(entry).from]
     writer.inlets.push(Inlet { origin: :source(Source { entry, routes }) })
   }
@@ -269,6 +314,18 @@ fn Forwarder.try_move(
     origin is :source(source) and source.routes.get(source.turn) == route and pushes() == 1
   }
 
+  // After a move the inlet gets another turn, and it only rests if it has nothing to send.
+  claim if result is :moved {
+    outbox.alerts.last() == Alert { node: @node, event: :turn(inlet) }
+  }
+
+  claim if result is :empty {
+    match origin {
+      :buffer(held) => Buffers.head(plan.number(held)) returned none
+      :source(source) => source.serial >= load.messages_per_route
+    }
+  }
+
   // A blocked message waits for just what the routing rule offers it, and all of that is full.
   claim if result is :blocked(next, escape) {
     (any Origin.head(_) returned some((message, _)) {
@@ -329,6 +386,8 @@ fn Forwarder.take_turn(edit self, plan: Plan, load: Load, inlet: Size, edit outb
 fn Forwarder.serve_line(edit self, plan: Plan, load: Load, buffer: Buffer, edit outbox: Outbox) {
   @outlet(buffer).is_full = false
   while @outlet(buffer).line.first() is some(ticket) {
+    invariant @is_wired_like(old self)
+
     is_void = ticket.moves != @inlets[ticket.inlet].moves
     if not is_void and @try_move(plan, load, ticket.inlet, edit outbox) is not :moved { return }
     @outlet(buffer).line.pop_front()

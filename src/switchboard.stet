@@ -20,10 +20,28 @@ pub fn Switchboard.new(thread_count: Size) -> Switchboard {
   }
 }
 
+spec fn alerts_for(thread: Int, envelopes: [Envelope]) -> [Alert] {
+  envelopes.filter(envelope => envelope.thread == thread).map(envelope => envelope.alert)
+}
+
 // Returns the threads that were asleep. They now count as awake, and the caller has to wake them.
 pub fn Switchboard.post(edit self, envelopes: [Envelope]) -> List<Size> {
+  // No alert is lost, and no sleeper is left out.
+  claim @pending.size == (old @pending).size
+  claim every thread, alerts in @pending {
+    alerts == (old @pending)[thread] + alerts_for(thread, envelopes)
+      and result.has(thread) == ((old @is_asleep)[thread] and not @is_asleep[thread])
+  }
+
   var sleepers = List<Size>()
-  for envelope in envelopes {
+  for done, envelope in envelopes {
+    invariant @pending.size == (old @pending).size
+    invariant every thread, alerts in @pending {
+      alerts == (old @pending)[thread] + alerts_for(thread, envelopes[..done])
+        and sleepers.has(thread) == ((old @is_asleep)[thread] and not @is_asleep[thread])
+        and ((old @is_asleep)[thread] or not @is_asleep[thread])
+    }
+
     @pending[envelope.thread].push(envelope.alert)
     if @is_asleep[envelope.thread] {
       @is_asleep[envelope.thread] = false
@@ -39,6 +57,8 @@ pub fn Switchboard.post(edit self, envelopes: [Envelope]) -> List<Size> {
 pub fn Switchboard.collect(edit self, thread: Size, is_idle: Bool) -> List<Alert> {
   require thread < @is_asleep.size, not @is_asleep[thread]
   claim result == (old @pending)[thread]
+  claim @pending == (old @pending).with_item_at(thread, [])
+  claim @is_asleep == (old @is_asleep).with_item_at(thread, is_idle and result.is_empty())
 
   if is_idle and @pending[thread].is_empty() {
     @is_asleep[thread] = true
