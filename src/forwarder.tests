@@ -45,3 +45,191 @@ test "a message that isn't blocked keeps to its route" {
   expect settle(samples.triangle, Load { messages_per_route: 1 }, [0]).journeys
     == Journeys { count: 1, hops: 2 }
 }
+
+// The tests below run the real forwarders one call of Buffers at a time, which is as finely as
+// threads can interleave. A handler can't be paused, so it's run again from its start, and is given
+// the answers that it has had so far.
+type Answer = head(Message?) | pushed(Pushed) | popped(Bool)
+
+// Repeats the earlier answers, and lets one more call through. Any after that change nothing.
+type Replay { fifos: List<Fifo>, answers: List<Answer>, known: Size, calls: Size = 0 }
+
+fn Replay.is_live(edit self) -> Bool {
+  @calls += 1
+  @calls == @known + 1
+}
+
+Replay is Buffers {
+  fn head(edit self, number: Int) -> Message? {
+    if @is_live() { @answers.push(:head(@fifos[number].messages.first())) }
+    if @answers.get(@calls - 1) is some(:head(message)) { message } else { none }
+  }
+
+  fn push(edit self, number: Int, message: Message) -> Pushed {
+    if @is_live() { @answers.push(:pushed(@fifos[number].push(message))) }
+    if @answers.get(@calls - 1) is some(:pushed(pushed)) { pushed } else { :full }
+  }
+
+  fn pop(edit self, number: Int) -> Bool {
+    if @is_live() { @answers.push(:popped(@fifos[number].pop())) }
+    @answers.get(@calls - 1) == :popped(true)
+  }
+
+  fn snapshot(self, number: Int) -> Fifo { @fifos[number] }
+}
+
+// An event that a node has begun to handle.
+data Work { event: Event, answers: List<Answer> = [] }
+
+data World {
+  nodes: List<Forwarder>,
+  work: List<Work?>,  // for each node
+  fifos: List<Fifo>,
+  outbox: Outbox,  // Its alerts may be handled in any order, and after any delay.
+}
+
+fn World.new(plan: Plan) -> World {
+  nodes = for_plan(plan)
+  var outbox = Outbox {}
+  for node in nodes { node.start(edit outbox) }
+  fifos = empty_buffers(plan).map(buffer => copy buffer.fifo)
+  World { work: List<Work?>.filled(nodes.size, none), nodes, fifos, outbox }
+}
+
+// What can happen next: a busy node goes on with its event, or a free one takes up an alert.
+fn World.choices(self) -> List<Alert> {
+  var choices = @outbox.alerts.filter(alert => @work[alert.node] is none)
+  for node, work in @work {
+    if work is some(begun) { choices.push(Alert { node: Node(node), event: begun.event }) }
+  }
+
+  choices
+}
+
+fn World.advance(edit self, plan: Plan, load: Load, choice: Alert) {
+  if @work[choice.node] is none {
+    _ = @outbox.alerts.remove(@outbox.alerts.find(choice) else panic("it's a choice"))
+  }
+
+  answers = @work[choice.node].take()?.answers else []
+  var replay = Replay { fifos: replace(edit @fifos, []), known: answers.size, answers }
+  var node = copy @nodes[choice.node], outbox = Outbox {}
+  with Buffers = edit replay { node.handle(plan, load, choice.event, edit outbox) }
+  @fifos = take replay.fifos
+  if replay.calls > replay.answers.size {
+    @work[choice.node] = Work { event: choice.event, answers: replay.answers }
+    return
+  }
+
+  @nodes[choice.node] = node
+  @outbox.alerts.append(outbox.alerts)
+  @outbox.ledger.merge(outbox.ledger)
+}
+
+fn World.has_room(self, plan: Plan, buffer: Buffer) -> Bool {
+  @fifos[plan.number(buffer)].messages.size < plan.channel(buffer).capacity
+}
+
+// Checks a world in which nothing more will happen, and returns whether it has frozen.
+fn World.expect_fair_end(self, plan: Plan, load: Load) -> Bool {
+  stuck = @fifos.sum(fifo => fifo.messages.size)
+  audit = @outbox.ledger.audit()
+  expect audit.strays == 0 and audit.delivered + stuck == audit.accepted
+  if load.may_escape or not plan.is_dangerous.has(true) { expect stuck == 0 }
+  if not load.may_escape { expect @outbox.ledger.journeys.escaped == 0 }
+
+  // No wake-up was lost, since whatever is left is waiting for a buffer that really is full.
+  for number, held in plan.buffers() {
+    message = @fifos[number].messages.first() else continue
+    expect plan.step(held, message) is :forward(next, _) and not @has_room(plan, next)
+  }
+
+  for inlet in @nodes.flat_map(node => copy node.inlets) {
+    :source(source) = inlet.origin else continue
+    expect source.serial == load.messages_per_route or not @has_room(plan, source.entry)
+  }
+
+  if stuck == 0 {
+    expect audit.delivered == load.messages_per_route * plan.network.routes.size
+  }
+
+  stuck > 0
+}
+
+// All of a world that bears on its future, in a form that a Set can hold.
+data Fingerprint {
+  inlets: List<List<Inlet>>,
+  outlets: List<(Size, Bool, List<Ticket>)>,
+  work: List<Work?>,
+  fifos: List<(List<Message>, Bool)>,
+  alerts: List<Int>,
+  audit: Audit,
+}
+
+fn World.fingerprint(self, plan: Plan) -> Fingerprint {
+  var outlets = List<(Size, Bool, List<Ticket>)>()
+  for node in @nodes {
+    for buffer, outlet in node.outlets {
+      if not outlet.is_full and outlet.line.is_empty() { continue }
+      outlets.push((plan.number(buffer), outlet.is_full, outlet.line.into_list()))
+    }
+  }
+
+  alerts = @outbox.alerts.map(alert => {
+    event = match alert.event {
+      :arrival(buffer) => 3 * plan.number(buffer)
+      :room(buffer) => 3 * plan.number(buffer) + 1
+      :turn(inlet) => 3 * inlet + 2
+    }
+
+    event * @nodes.size + alert.node
+  })
+
+  Fingerprint {
+    inlets: @nodes.map(node => copy node.inlets),
+    outlets: outlets.sorted_by(outlet => outlet.0),
+    work: @work,
+    fifos: @fifos.map(fifo => (fifo.messages.into_list(), fifo.is_writer_waiting)),
+    alerts: alerts.sorted(),
+    audit: @outbox.ledger.audit(),
+  }
+}
+
+// Tries every order of events, and returns whether any of them ends frozen.
+fn can_freeze(text: Str, load: Load) -> Bool {
+  plan = Plan(network.parse(text))
+  var todo: List<World> = [World(plan)], seen = Set<Fingerprint>(), has_frozen = false
+  while todo.pop() is some(world) {
+    choices = world.choices()
+    if choices.is_empty() and world.expect_fair_end(plan, load) { has_frozen = true }
+    for choice in choices {
+      var next = copy world
+      next.advance(plan, load, choice)
+      if seen.add(next.fingerprint(plan)) { todo.push(next) }
+    }
+  }
+
+  has_frozen
+}
+
+test "in no order of events does a small cyclic network lose a message, a wake-up or its way" {
+  set_time_limit(240s)
+  (text, messages_per_route) = each(
+    (samples.triangle, 1),
+    ("link a b\nlink b c\nroute a b a b c", 2),
+    ("link a b\nroute a b a\nroute b a b", 2),
+  )
+  expect not can_freeze(text, Load { messages_per_route })
+  expect can_freeze(text, Load { messages_per_route, may_escape: false })
+}
+
+test "nor does one whose messages share a line or a wide buffer" {
+  set_time_limit(120s)
+  (text, messages_per_route) = each(
+    ("link a h\nlink b h\nlink h c\nroute a h c\nroute b h c\nroute h c", 1),
+    ("link a h\nlink b h\nlink h c\nroute a h c\nroute b h c", 2),
+    ("link a b 2\nlink b c\nroute a b c\nroute b c", 3),
+    ("link a b 2\nlink b c\nroute a b c\nroute a b", 3),
+  )
+  expect not can_freeze(text, Load { messages_per_route })
+}
