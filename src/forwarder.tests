@@ -1,3 +1,4 @@
+import random
 import ./ledger { Audit, Journeys }
 import ./samples
 
@@ -232,4 +233,44 @@ test "nor does one whose messages share a line or a wide buffer" {
     ("link a b 2\nlink b c\nroute a b c\nroute a b", 3),
   )
   expect not can_freeze(text, Load { messages_per_route })
+}
+
+// Runs to the end in a random order. Some nodes are far slower than others, so that lines build up.
+fn run_at_random(plan: Plan, load: Load, seed: u32) -> World {
+  var rng = random.new(seed), world = World(plan)
+  speeds = world.nodes.map(_ => rng.choice([0.05, 0.3, 1.0]) else panic("there are speeds"))
+  loop {
+    choices = world.choices()
+    choice = rng.choice(choices) else return world
+    if rng.chance(speeds[choice.node]) { world.advance(plan, load, choice) }
+  }
+}
+
+test "random networks lose no message or wake-up, in random orders of events" (
+  seed: u32,
+  order: u32,
+) {
+  plan = Plan(samples.random_network(seed, 10))
+  for may_escape in [true, false] {
+    load = Load { messages_per_route: 4, may_escape }
+    _ = run_at_random(plan, load, order).expect_fair_end(plan, load)
+  }
+}
+
+test "random orders often escape, stall in a lane, and freeze without lanes" {
+  set_time_limit(120s)
+  var escaped = 0, stalled = 0, frozen = 0
+  for seed in 0..300 {
+    plan = Plan(samples.random_network(u32(seed), 10))
+    load = Load { messages_per_route: 4 }
+    world = run_at_random(plan, load, u32(seed))
+    expect not world.expect_fair_end(plan, load)
+    escaped += Int(world.outbox.ledger.journeys.escaped > 0)
+    stalled += Int(world.fifos[plan.network.channels.size..].any(lane => lane.usage.stalls > 0))
+
+    no_escape = Load { ..load, may_escape: false }
+    frozen += Int(run_at_random(plan, no_escape, u32(seed)).expect_fair_end(plan, no_escape))
+  }
+
+  expect min(escaped, min(stalled, frozen)) >= 100
 }

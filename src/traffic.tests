@@ -23,6 +23,14 @@ test "everything is delivered once, however the threads interleave" {
   simulate(only: [], () => expect_clean_run(plan, 3, threads))
 }
 
+test "random networks deliver everything once, however the threads interleave" (
+  seed: u32,
+  threads: u8,
+) {
+  plan = Plan(samples.random_network(seed, 6))
+  simulate(only: [], () => expect_clean_run(plan, 3, 2 + Int(threads) % 5))
+}
+
 test "without its lanes a ring freezes, and only the ring is blamed" {
   plan = Plan(network.parse("link x a\n" + samples.triangle + "route x a b\n"))
   load = Load { messages_per_route: 1000, may_escape: false }

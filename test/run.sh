@@ -37,6 +37,29 @@ expect_line '256 nodes on 256 threads'
 expect_delivered 65,280
 expect_exit 1 run torus --no-escape --messages 1000000
 
+# Random networks of 50 routes, on real threads. Each has a ring of routes, so each needs its lanes.
+for seed in $(seq 1 30); do
+  awk -v seed="$seed" 'BEGIN {
+    srand(seed)
+    n = 7 + int(rand() * 14)
+    for (i = 0; i < n; i++) print "link", i, (i + 1) % n, 1 + int(rand() * 1.3)
+    for (i = 0; i < n; i++) print "link", i, (i + 3) % n
+    for (i = 0; i < n; i++) print "route", i, (i + 1) % n, (i + 2) % n
+    for (i = n; i < 50; i++) {
+      at = int(rand() * n)
+      route = "route " at
+      for (left = 1 + int(rand() * (n - 1)); left > 0; left -= stride) {
+        stride = left >= 3 && rand() < 0.5 ? 3 : 1
+        at = (at + stride) % n
+        route = route " " at
+      }
+      print route
+    }
+  }' > "random$seed"
+  expect_exit 0 run "random$seed" --messages 100 --threads $((2 + seed % 5 * 5))
+  expect_delivered 5,000
+done
+
 # One very long cycle, which makes a very deep tree.
 awk -v n=100000 'BEGIN {
   for (i = 0; i < n; i++) print "link", i, (i + 1) % n
