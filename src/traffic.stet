@@ -25,14 +25,26 @@ fn Crew.first_node(self, thread: Size) -> Size { (thread * @node_count).ceil_div
 
 // Posts the alerts that are for other threads, and leaves this thread's own.
 fn Crew.dispatch(self, thread: Size, edit alerts: List<Alert>) {
+  spec others = (old alerts).filter(alert => @thread_of(alert.node) != thread)
+  claim alerts == (old alerts).filter(alert => @thread_of(alert.node) == thread)
+  claim others.is_empty()
+    or any Board.post(posted) returned _ {
+      posted.map(envelope => envelope.alert) == others
+        and every envelope in posted { envelope.thread == @thread_of(envelope.alert.node) }
+    }
+
   var envelopes = List<Envelope>()
-  alerts.retain(alert => {
+  for done, alert in alerts {
+    invariant envelopes.map(envelope => envelope.alert)
+      == alerts[..done].filter(each => @thread_of(each.node) != thread)
+    invariant every envelope in envelopes { envelope.thread == @thread_of(envelope.alert.node) }
+
     owner = @thread_of(alert.node)
     if owner != thread { envelopes.push(Envelope { thread: owner, alert }) }
-    owner == thread
-  })
+  }
 
   if envelopes.is_empty() { return }
+  alerts.retain(alert => @thread_of(alert.node) == thread)
 
   // Waking a thread takes a system call, so it's done after the board's lock is released.
   for sleeper in Board.post(envelopes) { @bells[sleeper].wake_all() }
@@ -52,6 +64,11 @@ fn Crew.sleep(self, thread: Size) -> Bool {
 }
 
 fn Crew.work(self, thread: Size, plan: Plan, load: Load, all_forwarders: [Forwarder]) -> Ledger {
+  // A thread can't count as asleep while it has an alert to send, or the run could end too soon.
+  claim before Board.collect(_, _) {
+    after Forwarder.handle(_) returned _ { Crew.dispatch returned _ }
+  }
+
   first_node = @first_node(thread)
   var forwarders = copy all_forwarders[first_node..@first_node(thread + 1)]
   var outbox = Outbox {}, batch = List<Alert>()
@@ -65,7 +82,6 @@ fn Crew.work(self, thread: Size, plan: Plan, load: Load, all_forwarders: [Forwar
 
     batch.clear()
 
-    // This comes before `collect`, or the run could end with an alert unsent.
     @dispatch(thread, edit outbox.alerts)
     outbox.alerts.append(Board.collect(thread, is_idle: outbox.alerts.is_empty()))
     if outbox.alerts.is_empty() and not @sleep(thread) { return outbox.ledger }
