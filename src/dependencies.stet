@@ -90,6 +90,8 @@ fn reaches_all(buffer_count: Size, edges: [(Int, Int)], starts: [Int]) -> Bool {
 
   var is_reached = List.filled(buffer_count, false)
   graph = graph_of(buffer_count, edges)
+
+  // allow(slow-guard): It checks the starts once, and the search visits them all anyway.
   reached = graph.mark_reached(edit is_reached, starts, (_, _) => true)
   prove every i in 0..reached.size {
     starts.has(Int(reached[i])) or any j in 0..i { edges.has((Int(reached[j]), Int(reached[i]))) }
@@ -193,10 +195,20 @@ fn Dependencies.wait_between(self, held: Int, wanted: Int) -> Wait {
 }
 
 pub fn Dependencies.tangles(self) -> List<Tangle> {
+  claim result.is_empty() == not @waits.any(wait => @is_on_cycle(wait))
+
   // Without the other waits, each search stays inside its own tangle.
   cyclic = graph_of(@levels.size, edges_of(@waits.filter(wait => @is_on_cycle(wait))))
   var tangles = List<Tangle>(), is_covered = List.filled(@levels.size, false)
   for first in 0..@levels.size {
+    invariant is_covered.size == @levels.size
+    invariant if tangles.is_empty() {
+      not is_covered.has(true)
+        and every wait in @waits { wait.held >= first or not @is_on_cycle(wait) }
+    } else {
+      @waits.any(wait => @is_on_cycle(wait))
+    }
+
     if is_covered[first] or cyclic.successors(first).is_empty() { continue }
     members = cyclic.mark_reached(edit is_covered, [first], (_, _) => true)
     path = cyclic.shortest_path(first, buffer => buffer == first) else panic("it's on a cycle")

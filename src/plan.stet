@@ -20,6 +20,10 @@ pub type Plan {
   pub readonly is_dangerous: List<Bool>,  // for each route
   pub readonly escapes: Escapes,
 } where is_dangerous.size == network.routes.size
+  // The graph has just the routes' waits, and its levels show which of them are on cycles.
+  claim dependencies.are_waits_of(@network, @graph.waits)
+  claim dependencies.are_levels_of(@network, @graph.levels)
+
   // A route is dangerous just when one of its own waits is on a cycle.
   claim every id, route in @network.routes {
     @is_dangerous[id] == cycles.is_in_cycle(@network, route)
@@ -52,6 +56,13 @@ pub fn Plan.new(take network: Network) -> Plan {
   graph = Dependencies(network)
   is_dangerous = network.routes.map(route => graph.is_dangerous(route))
   Plan { escapes: Escapes(network, is_dangerous), network, graph, is_dangerous }
+}
+
+// A group of buffers is reported if the routes have a cycle, and only then.
+pub proof fn cycles_are_reported(plan: Plan) {
+  claim if plan.graph.tangles() returns tangles {
+    tangles.is_empty() == not cycles.has_cycle(plan.network)
+  }
 }
 
 // Lanes add at most 2(n - 1) slots to a network of n nodes.
