@@ -93,15 +93,6 @@ fn reaches_all(buffer_count: Size, edges: [(Int, Int)], starts: [Int]) -> Bool {
 
   // allow(slow-guard): It checks the starts once, and the search visits them all anyway.
   reached = graph.mark_reached(edit is_reached, starts, (_, _) => true)
-  prove every i in 0..reached.size {
-    starts.has(Int(reached[i])) or any j in 0..i { edges.has((Int(reached[j]), Int(reached[i]))) }
-  }
-
-  prove every buffer in 0..buffer_count {
-    if is_reached[buffer] {
-      any i in 0..reached.size { reached[i] == buffer }
-    }
-  }
 
   proof if is_reached.all(flag => flag) { search_spreads(buffer_count, edges, starts, reached) }
   is_reached.all(flag => flag)
@@ -134,7 +125,6 @@ fn are_components(waits: [Wait], levels: [u32]) -> Bool {
       are_levels_of(network, levels)
     }
   } by {
-    prove cycles.never_rises(network, levels)
     levels_are_connected(network, levels, starts, inner, backward)
   }
 
@@ -201,7 +191,6 @@ pub fn Dependencies.tangles(self) -> List<Tangle> {
   cyclic = graph_of(@levels.size, edges_of(@waits.filter(wait => @is_on_cycle(wait))))
   var tangles = List<Tangle>(), is_covered = List.filled(@levels.size, false)
   for first in 0..@levels.size {
-    invariant is_covered.size == @levels.size
     invariant if tangles.is_empty() {
       not is_covered.has(true)
         and every wait in @waits { wait.held >= first or not @is_on_cycle(wait) }

@@ -121,7 +121,6 @@ fn Escapes.connect(edit self, from: Node, destination: Node, edit reached: [Reac
 
   var at = from, passed = List<Node>()
   while reached[at].destination != destination {
-    invariant @forest == old @forest and @forest.are_joined(at, destination)
     invariant every lane: Lane {
       if (old @lanes).has(lane) { @lanes.has(lane) }
     }
@@ -145,14 +144,8 @@ fn Escapes.connect(edit self, from: Node, destination: Node, edit reached: [Reac
     at = lane.to
   }
 
-  prove are_reached(self, reached) by { more_lanes_still_reach(old self, self, reached) }
-  prove @serves(at, destination)
-  prove @serves(from, destination)
-  prove every node in passed { @serves(node, destination) }
-
   var hops = reached[at].hops
   for i, node in reverse passed {
-    invariant are_reached(self, reached) and reached[destination].destination == destination
     invariant i + hops == @forest.distance(from, destination)
 
     hops += 1
@@ -173,7 +166,6 @@ fn escape_points(network: Network, is_dangerous: [Bool]) -> Map<Node, List<Escap
 
   var points = Map<Node, List<EscapePoint>>()
   for id, route in network.routes {
-    invariant are_escape_points(network, is_dangerous, points)
     invariant every done in 0..id {
       if is_dangerous[done] {
         has_points(points, network, network.routes[done], network.routes[done].hops.size)
@@ -181,14 +173,9 @@ fn escape_points(network: Network, is_dangerous: [Bool]) -> Map<Node, List<Escap
     }
 
     if not is_dangerous[id] { continue }
-    spec before = points
     edit same_destination = points.get_or_insert(route.destination, [])
     spec earlier = same_destination
     for hop in 1..route.hops.size {
-      invariant every point in same_destination {
-        is_escape_point(network, is_dangerous, point.at, route.destination)
-      }
-
       invariant every at: Node {
         if is_among(earlier, at) { is_among(same_destination, at) }
       }
@@ -251,19 +238,14 @@ pub fn Escapes.new(network: Network, is_dangerous: [Bool]) -> Escapes {
   points = escape_points(network, is_dangerous)
   var reached = List.filled_by(node_count, node => Reached { destination: Node(node), hops: 0 })
   for destination, same_destination in points {
-    invariant escapes.forest == trees and are_reached(escapes, reached)
-    invariant every lane in escapes.lanes { is_needed(trees, lane, network, is_dangerous) }
     invariant every done, its_points in points {
       _rest.has(done) or every point in its_points { escapes.serves(point.at, done) }
     }
 
-    spec before = escapes
     reached[destination] = Reached { destination, hops: 0 }
     for i, point in same_destination {
       invariant escapes.forest == trees and are_reached(escapes, reached)
-      invariant reached[destination].destination == destination
       invariant every lane in escapes.lanes { is_needed(trees, lane, network, is_dangerous) }
-      invariant every lane in before.lanes { escapes.lanes.has(lane) }
       invariant every done in same_destination[..i] { escapes.serves(done.at, destination) }
 
       hops = escapes.connect(point.at, destination, edit reached)

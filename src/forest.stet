@@ -46,10 +46,7 @@ fn is_in_preorder(places: [Place], preorder: [Node], node: Size) -> Bool {
   // Its children's subtrees follow it with no gaps, and fill the rest of its own.
   var next_number = Int(place.number) + 1
   for at, below in place.children {
-    invariant place.number < next_number
-    invariant every i in 0..at { is_child(places, node, i) }
     invariant next_number == first_number(places, node, at)
-    invariant every i in 0..at { places[place.children[i]].end <= next_number }
 
     child = places.get(below) else return false
     if child.parent != node or child.number != next_number { return false }
@@ -230,13 +227,9 @@ fn search(links: Graph, start: Node, edit is_seen: [Bool]) -> List<Visit> {
   var visits: List<Visit> = [Visit { node: start, parent: none, distance: 0 }], done = 0
   is_seen[start] = true
   while done < visits.size {
-    invariant are_over_links(visits, links)
-
     visit = visits[done]
     done += 1
     for node in links.successors(visit.node) {
-      invariant are_over_links(visits, links)
-
       if is_seen[node] { continue }
       is_seen[node] = true
       visits.push(Visit { node, parent: visit.node, distance: visit.distance + 1 })

@@ -131,8 +131,6 @@ pub fn for_plan(plan: Plan) -> List<Forwarder> {
 
   var forwarders = List.filled_by(plan.network.names.size, node => Forwarder { node: Node(node) })
   for buffer in plan.buffers() {
-    invariant are_wired(plan, forwarders)
-
     edit reader = forwarders[plan.channel(buffer).to]
     reader.inlet_of[buffer] = reader.inlets.size
     reader.inlets.push(Inlet { origin: :buffer(buffer), is_active: false })
@@ -386,8 +384,6 @@ fn Forwarder.take_turn(edit self, plan: Plan, load: Load, inlet: Size, edit outb
 fn Forwarder.serve_line(edit self, plan: Plan, load: Load, buffer: Buffer, edit outbox: Outbox) {
   @outlet(buffer).is_full = false
   while @outlet(buffer).line.first() is some(ticket) {
-    invariant @is_wired_like(old self)
-
     is_void = ticket.moves != @inlets[ticket.inlet].moves
     if not is_void and @try_move(plan, load, ticket.inlet, edit outbox) is not :moved { return }
     @outlet(buffer).line.pop_front()

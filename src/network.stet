@@ -102,9 +102,7 @@ fn Builder.add_route(edit self, stops: [Str], line: Int) {
   destination = @linked_node(stops[stops.size - 1], line)
   for i in 1..stops.size {
     invariant hops.size == i - 1
-    invariant every hop in hops { hop < @network.channels.size }
     invariant if i > 1 { @network.channels[hops[i - 2]].to == at }
-    invariant if i == stops.size { at == destination }
     invariant every j in 1..hops.size {
       @network.channels[hops[j]].from == @network.channels[hops[j - 1]].to
     }

@@ -180,15 +180,6 @@ pub fn Plan.step(self, held: Buffer, message: Message) -> Step {
           <= @hops_left(offered, message.route, message.hops + 1)
           < @hops_left(held, message.route, message.hops)
     }
-  } by {
-    if offered is :escape(lane) {
-      forest.paths_are_short(
-        @escapes.forest,
-        @channel(held).to,
-        @network.routes[message.route].destination,
-      )
-      forest.paths_are_short(@escapes.forest, lane.to, @network.routes[message.route].destination)
-    }
   }
 
   // A message on a dangerous route can always wait for an escape lane, and no other can.
@@ -228,10 +219,10 @@ pub proof fn has_a_step(plan: Plan, held: Buffer, message: Message) {
   claim plan.has(held)
   claim plan.step(held, message) returns _
 
+  // Wherever it may take a lane, it's in the same tree as its destination.
   route = plan.network.routes[message.route]
   at = plan.channel(held).to
   if at != route.destination and (held is :escape(_) or plan.is_dangerous[message.route]) {
-    prove plan.escapes.serves(at, route.destination)
     forest.has_next_lane(plan.escapes.forest, at, route.destination)
   }
 }
@@ -255,10 +246,6 @@ pub proof fn every_journey_ends(plan: Plan, route: Size, serial: Size, buffers: 
   prove every i in 0..buffers.size {
     plan.may_hold(buffers[i], route, i + 1)
       and 0 <= plan.hops_left(buffers[i], route, i + 1) < most - i
-  } by {
-    if i > 0 {
-      has_a_step(plan, buffers[i - 1], Message { route, serial, hops: i })
-    }
   }
 }
 

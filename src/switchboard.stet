@@ -35,7 +35,6 @@ pub fn Switchboard.post(edit self, envelopes: [Envelope]) -> List<Size> {
 
   var sleepers = List<Size>()
   for done, envelope in envelopes {
-    invariant @pending.size == (old @pending).size
     invariant every thread, alerts in @pending {
       alerts == (old @pending)[thread] + alerts_for(thread, envelopes[..done])
         and sleepers.has(thread) == ((old @is_asleep)[thread] and not @is_asleep[thread])

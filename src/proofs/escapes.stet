@@ -10,12 +10,6 @@ spec fn are_reached(escapes: Escapes, reached: [Reached]) -> Bool {
   }
 }
 
-proof fn more_lanes_still_reach(before: Escapes, after: Escapes, reached: [Reached]) {
-  require are_reached(before, reached), after.forest == before.forest
-  require every lane in before.lanes { after.lanes.has(lane) }
-  claim are_reached(after, reached)
-}
-
 // Whether the path from `node` to the destination is a part of the one from `start`.
 spec fn is_inside_path(forest: Forest, node: Node, start: Node, destination: Node) -> Bool {
   forest.are_joined(node, destination) and every lane: Lane {

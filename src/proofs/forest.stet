@@ -67,12 +67,9 @@ proof fn subtrees_nest(forest: Forest, node: Node, top: Node) {
     or (forest.places[node].parent is some(parent) and is_within(forest.places, parent, top))
 
   places = forest.places
-  prove is_placed(places, forest.preorder, node) and is_placed(places, forest.preorder, top)
   if node != top {
     i = find_child(places, top, places[top].children.size, places[node].number)
-    prove is_child(places, top, i)
     child = places[top].children[i]
-    prove is_placed(places, forest.preorder, child)
     subtrees_nest(forest, node, child)
   }
 }
@@ -87,8 +84,6 @@ proof fn edge_separates(forest: Forest, lane: Lane) {
   }
 
   places = forest.places
-  prove is_placed(places, forest.preorder, lane.lower())
-    and is_placed(places, forest.preorder, lane.upper())
   prove every top: Node {
     separates(places, top, lane.from, lane.to) == (top == lane.lower())
   } by {
@@ -120,10 +115,6 @@ proof fn shortens_path(forest: Forest, first: Lane, destination: Node) {
 pub proof fn has_next_lane(forest: Forest, at: Node, destination: Node) {
   require forest.are_joined(at, destination), at != destination
   claim forest.next_lane(at, destination) returns _
-
-  places = forest.places
-  prove is_placed(places, forest.preorder, at) and is_placed(places, forest.preorder, destination)
-  if forest.is_below(destination, at) { prove places[destination].number > places[at].number }
 }
 
 // No path has as many lanes as there are nodes.
@@ -132,8 +123,7 @@ pub proof fn paths_are_short(forest: Forest, start: Node, end: Node) {
   claim 0 <= forest.distance(start, end) < forest.node_count()
   claim if start == end { forest.distance(start, end) == 0 }
 
+  // The root has both nodes below it, so it isn't counted.
   places = forest.places
-  prove is_placed(places, forest.preorder, start) and is_placed(places, forest.preorder, end)
-  prove not separates(places, places[start].root, start, end)
   prove range_list(0, places.size)[places[start].root] == places[start].root
 }
