@@ -21,6 +21,7 @@
 4. Every accepted message reaches its destination exactly once.
 5. No buffer ever holds more than its capacity.
 6. A cycle or a gridlock is reported if there is one, and only then.
+7. Lanes add at most 2(n - 1) slots to a network of n nodes.
 
 ## Other rules that a user would notice
 
@@ -38,4 +39,6 @@
   dependencies marks every wait that's on any cycle.
 - `check` always gives the same report for a file. A run's figures depend on timing, and a short run
   with `--no-escape` may get through a dangerous network by luck.
+- Only a run with `--no-escape` can end in gridlock. One that stops with full buffers in spite of its
+  lanes fails its audit, since the fault would be this tool's and not the network's.
 - A run's counts of escapes, detours and hops cover only the messages that were delivered.

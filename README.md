@@ -66,22 +66,68 @@ take about 27 s on 256 threads, or 3 s on 4, in under 500 MB.
 
 ## How sure each rule is
 
-The proofs are about calls that return, so they don't rule out a panic.
+The proofs are about calls that return. They don't rule out a panic, except where that's said.
 
-**Proved:**
-- Escape lanes only wait on other lanes, and never in a circle. This rests on the tree's numbering,
-  which is checked at run time.
-- The routing rule offers an escape lane wherever it forwards a message on a dangerous route, and
-  never on another route. With no dangerous route, no lane is added.
-- Under that rule, no set of full buffers can wait only on each other (`no_gridlock` in
-  src/plan.stet). That the threads follow the rule is only tested.
-- A buffer never exceeds the capacity that it was made with, refuses a message only when it's full,
-  and doesn't lose, repeat or reorder what it holds.
-- The switchboard calls a run finished only when all threads count as asleep and no alert is pending.
+### Checked at run time
 
-**Checked on every run:** each accepted message arrived at its destination exactly once.
+The proofs below rest on three checks, which are made before any traffic is sent. If one failed, the
+tool would panic, with exit code 101. That they always pass is only tested.
 
-**Only tested:** reading the file, finding exactly the cycles and the dangerous routes, adding
-exactly the lanes that the rule can offer, handing messages and alerts between threads, and the
-report. The tests compare random networks with plain models, visit every state of a few small
-networks, vary how threads interleave, and run the built program on up to 100,000 nodes.
+- The groups of buffers that the graph library finds are exactly those that wait on each other.
+- Each tree is numbered correctly.
+- Each node at which a message can escape is in the same tree as its destination.
+
+Every run also ends with an audit, that each accepted message arrived at its destination exactly
+once, or is still in a gridlock that `--no-escape` allowed. For a gridlock it only compares counts.
+
+### Proved
+
+**Cycles** (src/cycles.stet says what one is, from the routes alone)
+- The dependency graph has every wait of the routes, and no other. A route counts as dangerous just
+  when one of its waits is on a cycle, and `check` finds a cycle if there is one, and only then.
+  Which cycle is shown, and the size of its group, are only tested.
+- Routes that are free of cycles get no lanes.
+
+**Lanes and routing** (src/plan.stet)
+- The lanes that are added are exactly those on the trees' paths from the nodes that forward a
+  dangerous route to its destination. They follow the network's links, and add at most 2(n - 1)
+  slots. Which links the trees take, and where they're rooted, are only tested.
+- The routing rule offers a lane wherever it forwards a message on a dangerous route, and never on
+  another route. Lanes only wait on other lanes, and never in a circle.
+- Each buffer that it offers exists, has a number of its own, and starts at the node that holds the
+  message. For a message that has followed the rule so far, it can't panic.
+- It delivers a message at its destination and nowhere else. Each lane brings a message one hop
+  nearer, and whichever buffers it takes, its journey is less than n hops longer than its route.
+- Under that rule, no set of full buffers can wait only on each other.
+
+**One move** (src/fifo.stet, src/forwarder.stet)
+- A buffer never exceeds its link's capacity, or one slot for a lane. It refuses a message only when
+  it's full, and doesn't lose, repeat or reorder what it holds.
+- A move passes the message at a buffer's head to one buffer that the rule offers, or delivers it if
+  the rule says so, and only then frees its slot. An attempt that fails moves nothing, and no other
+  code moves messages. A node reads only the buffers that lead to it.
+- A blocked message joins the line of each buffer that it's offered. A node writes an alert for the
+  reader when a buffer stops being empty, and for a refused writer when it has room.
+- A thread posts its alerts before it can count as asleep. The switchboard loses none, and calls a
+  run finished only when all threads count as asleep and no alert is pending.
+
+**The verdict** (src/ledger.stet, src/traffic.stet)
+- A run only succeeds if its records show every accepted message at its destination exactly once, no
+  other arrival, as many messages as were asked for, and empty buffers.
+- A gridlock is only reported under `--no-escape`, and is a circle of full buffers whose first
+  messages each want the next one.
+
+These proofs stop at one move of one node. That the moves of all threads add up to a run that drains,
+with no wake-up lost, isn't proved. It's tested, and a run that fell short couldn't report success.
+
+### Only tested
+
+- **Whole runs.** The real forwarders are run one buffer call at a time: in every possible order on
+  seven small cases, and in random orders on hundreds of random networks. Those tests leave out the
+  threads and their sleeping, which are tested on random networks, both simulated with varied
+  interleavings and real. The routing rule is also tried in every state that endless traffic can
+  reach on a few small networks.
+- **Reading the file,** though each route that's accepted is proved to be an unbroken path that ends
+  on first reaching its destination.
+- **The report,** with its figures for detours and buffer use, and the exit codes.
+- **Size.** The built program is run on up to 100,000 nodes.
