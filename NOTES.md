@@ -39,6 +39,6 @@
   dependencies marks every wait that's on any cycle.
 - `check` always gives the same report for a file. A run's figures depend on timing, and a short run
   with `--no-escape` may get through a dangerous network by luck.
-- Only a run with `--no-escape` can end in gridlock. One that stops with full buffers in spite of its
-  lanes fails its audit, since the fault would be this tool's and not the network's.
+- Only a run with `--no-escape` can end in gridlock. One that stops with full buffers in spite of
+  its lanes fails its audit, since the fault would be this tool's and not the network's.
 - A run's counts of escapes, detours and hops cover only the messages that were delivered.

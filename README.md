@@ -96,8 +96,8 @@ once, or is still in a gridlock that `--no-escape` allowed. For a gridlock it on
   another route. Lanes only wait on other lanes, and never in a circle.
 - Each buffer that it offers exists, has a number of its own, and starts at the node that holds the
   message. For a message that has followed the rule so far, it can't panic.
-- It delivers a message at its destination and nowhere else. Each lane brings a message one hop
-  nearer, and whichever buffers it takes, its journey is less than n hops longer than its route.
+- It delivers a message at its destination and nowhere else. Each lane brings a message nearer, and
+  whichever buffers it takes, its journey is less than n hops longer than its route.
 - Under that rule, no set of full buffers can wait only on each other.
 
 **One move** (src/fifo.stet, src/forwarder.stet)
@@ -108,8 +108,9 @@ once, or is still in a gridlock that `--no-escape` allowed. For a gridlock it on
   code moves messages. A node reads only the buffers that lead to it.
 - A blocked message joins the line of each buffer that it's offered. A node writes an alert for the
   reader when a buffer stops being empty, and for a refused writer when it has room.
-- A thread posts its alerts before it can count as asleep. The switchboard loses none, and calls a
-  run finished only when all threads count as asleep and no alert is pending.
+- After handling an alert, a thread runs the step that posts its own before it can count as asleep.
+  The switchboard loses none, and calls a run finished only when all threads count as asleep and no
+  alert is pending.
 
 **The verdict** (src/ledger.stet, src/traffic.stet)
 - A run only succeeds if its records show every accepted message at its destination exactly once, no
@@ -117,8 +118,8 @@ once, or is still in a gridlock that `--no-escape` allowed. For a gridlock it on
 - A gridlock is only reported under `--no-escape`, and is a circle of full buffers whose first
   messages each want the next one.
 
-These proofs stop at one move of one node. That the moves of all threads add up to a run that drains,
-with no wake-up lost, isn't proved. It's tested, and a run that fell short couldn't report success.
+These proofs stop at one move of one node. That the moves of all threads add up to a run that
+drains, with no wake-up lost, is only tested. A run that fell short couldn't report success.
 
 ### Only tested
 

@@ -7,7 +7,7 @@ import ./ledger { Ledger }
 import ./network
 import ./plan { Plan }
 import ./report { Detail }
-import ./traffic { ThreadCount }
+import ./traffic { Outcome, ThreadCount }
 
 // Messages only enter, move and leave by `try_move`, so its claims cover all of them.
 claim never uses Buffers.push except [Forwarder.try_move]
@@ -62,6 +62,9 @@ fn run(plan: Plan, options: Run, detail: Detail) -> Verdict {
   claim if succeeds and result is :safe {
     any Ledger.audit(ledger) returned _ { ledger.has_no_strays() and ledger.has_no_losses() }
   }
+
+  claim if succeeds and result is :safe { Outcome.ending returned :drained }
+  claim if succeeds and result is :dangerous { options.no_escape }
 
   remedy: Text = if options.no_escape { report.no_remedy } else { report.remedy(plan, detail) }
   io.write_stdout(report.analysis(plan, detail) + remedy)
