@@ -61,7 +61,7 @@ A run ends when every thread is asleep with nothing to wake it, so gridlock is d
 not by a timeout. In the report, a *detour* is a journey with more hops than its route, *peak* is the
 most that a buffer held, and *stalls* is how often its writer found it full.
 
-On four cores, a 32 by 32 torus with a million routes is checked in a second. Its 20 million hops
+On four cores, a 32 by 32 torus with a million routes is checked in 1.3 s. Its 20 million hops
 take about 27 s on 256 threads, or 3 s on 4, in under 500 MB.
 
 ## How sure each rule is
@@ -131,4 +131,5 @@ drains, with no wake-up lost, is only tested. A run that fell short couldn't rep
 - **Reading the file,** though each route that's accepted is proved to be an unbroken path that ends
   on first reaching its destination.
 - **The report,** with its figures for detours and buffer use, and the exit codes.
-- **Size.** The built program is run on up to 100,000 nodes.
+- **Size and speed.** The built program runs traffic on up to 100,000 nodes, and checks networks of
+  several shapes with 200,000, in about a second each.

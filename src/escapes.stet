@@ -4,7 +4,7 @@
 // routes are forwarded, a lane is added only if some message could use it, and each has one slot.
 part proofs/escapes
 
-import ./forest { Forest, Lane }
+import ./forest { Direction, Forest, Lane }
 import ./network { Capacity, Network, Node, Route }
 
 pub const lane_capacity: Capacity = 1
@@ -105,55 +105,62 @@ fn Escapes.add(edit self, lane: Lane) {
   @lanes.push(lane)
 }
 
-// Says that a node has all of its lanes to `destination`, and how many those are.
-data Reached { destination: Node, hops: Int }
-
-// Adds the lanes from a node to a destination, and returns how many hops they take. It stops where
-// it joins an earlier path, so all the paths to one destination visit each node at most once.
-fn Escapes.connect(edit self, from: Node, destination: Node, edit reached: [Reached]) -> Int {
-  require @forest.are_joined(from, destination)
-  proved require are_reached(self, reached) and reached[destination].destination == destination
-  claim are_reached(self, reached) and reached[destination].destination == destination
-  claim @forest == old @forest and result == @forest.distance(from, destination)
+// Adds the lanes in one direction from a node up to the first that has `other` below it.
+//
+// Each node's shortcut is an ancestor up to which those lanes are there already, or else the node
+// itself. They get longer as they're used, as in a union-find, so paths that overlap cost little.
+fn Escapes.climb(edit self, from: Node, other: Node, direction: Direction, edit shortcuts: [Node]) {
+  proved require @forest.are_joined(from, other) and are_shortcuts(self, direction, shortcuts)
+  claim @forest == old @forest and are_shortcuts(self, direction, shortcuts)
   claim every lane: Lane {
-    @lanes.has(lane) == ((old @lanes).has(lane) or @forest.is_on_path(lane, from, destination))
+    @lanes.has(lane)
+      == ((old @lanes).has(lane) or is_between(@forest, lane, direction, from, other))
   }
 
-  var at = from, passed = List<Node>()
-  while reached[at].destination != destination {
+  var at = from
+  while not @forest.is_below(other, at) {
+    invariant @forest == old @forest and are_shortcuts(self, direction, shortcuts)
+    invariant @forest.is_below(from, at) and is_shortcut(self, direction, from, at)
     invariant every lane: Lane {
       if (old @lanes).has(lane) { @lanes.has(lane) }
     }
 
-    invariant every lane: Lane {
-      (@lanes.has(lane) or @forest.is_on_path(lane, at, destination))
-        == ((old @lanes).has(lane) or @forest.is_on_path(lane, from, destination))
+    invariant every lane in @lanes {
+      (old @lanes).has(lane) or is_between(@forest, lane, direction, from, other)
     }
 
-    invariant passed.size + @forest.distance(at, destination) == @forest.distance(from, destination)
-    invariant is_inside_path(@forest, at, from, destination)
-    invariant every i, node in passed {
-      node != destination
-        and is_inside_path(@forest, node, from, destination)
-        and i + @forest.distance(node, destination) == @forest.distance(from, destination)
+    if shortcuts[at] == at {
+      lane = @forest.lane_above(at, direction)
+      @add(lane)
+      shortcuts[at] = lane.upper()
     }
 
-    lane = @forest.next_lane(at, destination)
-    @add(lane)
-    passed.push(at)
-    at = lane.to
+    proof forest.ancestors_chain(@forest, at, shortcuts[at])
+    shortcuts[at] = shortcuts[shortcuts[at]]
+    proof forest.ancestors_chain(@forest, from, at)
+    at = shortcuts[at]
   }
 
-  var hops = reached[at].hops
-  for i, node in reverse passed {
-    invariant i + hops == @forest.distance(from, destination)
-
-    hops += 1
-    reached[node] = Reached { destination, hops }
-  }
-
-  hops
+  proof forest.ancestors_chain(@forest, other, at)
 }
+
+data Shortcuts { up: List<Node>, down: List<Node> }
+
+// Adds the lanes from a node to a destination.
+fn Escapes.connect(edit self, from: Node, destination: Node, edit shortcuts: Shortcuts) {
+  require @forest.are_joined(from, destination)
+  proved require shortcuts.are_for(self)
+  claim @forest == old @forest and shortcuts.are_for(self)
+  claim every lane: Lane {
+    @lanes.has(lane) == ((old @lanes).has(lane) or @forest.is_on_path(lane, from, destination))
+  }
+
+  @climb(from, destination, :up, edit shortcuts.up)
+  @climb(destination, from, :down, edit shortcuts.down)
+}
+
+// Says that a node has all of its lanes to `destination`, and how many those are.
+data Reached { destination: Node, hops: Int }
 
 // Groups the escape points by destination. A route's first hop needs no escape, since a message
 // that's waiting to enter holds no buffer.
@@ -237,19 +244,26 @@ pub fn Escapes.new(network: Network, is_dangerous: [Bool]) -> Escapes {
   spec trees = escapes.forest
   points = escape_points(network, is_dangerous)
   var reached = List.filled_by(node_count, node => Reached { destination: Node(node), hops: 0 })
+  nodes = List.filled_by(node_count, node => Node(node))
+  var shortcuts = Shortcuts { up: nodes, down: nodes }
   for destination, same_destination in points {
     invariant every done, its_points in points {
       _rest.has(done) or every point in its_points { escapes.serves(point.at, done) }
     }
 
-    reached[destination] = Reached { destination, hops: 0 }
     for i, point in same_destination {
       invariant escapes.forest == trees and are_reached(escapes, reached)
+      invariant shortcuts.are_for(escapes)
       invariant every lane in escapes.lanes { is_needed(trees, lane, network, is_dangerous) }
       invariant every done in same_destination[..i] { escapes.serves(done.at, destination) }
 
-      hops = escapes.connect(point.at, destination, edit reached)
-      escapes.detours.add(point, hops)
+      if reached[point.at].destination != destination {
+        escapes.connect(point.at, destination, edit shortcuts)
+        hops = escapes.forest.path_size(point.at, destination)
+        reached[point.at] = Reached { destination, hops }
+      }
+
+      escapes.detours.add(point, reached[point.at].hops)
     }
   }
 

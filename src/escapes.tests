@@ -1,3 +1,4 @@
+import random
 import ./dependencies { Dependencies }
 import ./samples
 
@@ -51,4 +52,28 @@ test "the lanes are exactly those on the paths from routes that are in a cycle" 
   expect escapes.detours.point_count == extra_hops.size
   expect escapes.detours.longer_count == extra_hops.count(extra => extra > 0)
   expect escapes.detours.most_extra_hops == max(extra_hops.max() else 0, 0)
+}
+
+// Shortcuts and leaps only grow long in deep trees, which those networks don't have.
+test "on long branches too, lanes and detours are those of a plain walk" (seed: u32) {
+  var rng = random.new(seed), text = "link 0 1\n"
+  rails = rng.between(2, 4)
+  for node in 2..100 {
+    text.add("link {node} {node - 1}\n")
+    if node >= rails { text.add("link {node} {node - rails}\n") }
+  }
+
+  var links = network.parse(text + "route 0 1").channels.filter(link => link.from < link.to)
+  rng.shuffle(edit links)
+  for link in links { text.add("route {link.from} {link.to} {link.from}\n") }
+  sample = network.parse(text)
+  escapes = Escapes(sample, sample.routes.map(_ => true))
+  paths = links.map(link => escapes.forest.path(link.to, link.from))
+  for i, link in links {
+    expect escapes.forest.path_size(link.to, link.from) == paths[i].size
+  }
+
+  expect Set.of(escapes.lanes) == Set.of(paths.flatten())
+  expect escapes.detours.longer_count == paths.count(path => path.size > 1)
+  expect paths.map(path => path.size - 1).max() == escapes.detours.most_extra_hops
 }

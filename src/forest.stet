@@ -17,6 +17,8 @@ data Place {
   parent: Node? = none,
   children: List<Node> = [],
   root: Node = 0,
+  depth: u32 = 0,
+  leap: Node = 0,  // An ancestor, chosen so that any other is a logarithmic number of moves away.
   number: u32 = 0,
   end: u32 = 0,  // This stays 0 for a node that's in no tree.
 }
@@ -38,10 +40,13 @@ fn is_in_preorder(places: [Place], preorder: [Node], node: Size) -> Bool {
   if place.parent is some(above) {
     parent = places.get(above) else return false
     if parent.root != place.root or parent.number >= place.number { return false }
-    if parent.end < place.end { return false }
+    if parent.end < place.end or place.depth != Int(parent.depth) + 1 { return false }
   } else if place.root != node {
     return false
   }
+
+  ancestor = places.get(place.leap) else return false
+  if not ancestor.number <= place.number < ancestor.end { return false }
 
   // Its children's subtrees follow it with no gaps, and fill the rest of its own.
   var next_number = Int(place.number) + 1
@@ -79,7 +84,7 @@ pub spec fn Lane.lower(self) -> Node {
   if @direction is :up { @from } else { @to }
 }
 
-pub spec fn Lane.upper(self) -> Node {
+pub fn Lane.upper(self) -> Node {
   if @direction is :up { @to } else { @from }
 }
 
@@ -178,6 +183,50 @@ pub fn Forest.next_lane(self, at: Node, destination: Node) -> Lane {
   Lane { from: at, to: child, direction: :down }
 }
 
+// The lane between a node and its parent.
+pub fn Forest.lane_above(self, node: Node, direction: Direction) -> Lane {
+  claim @has_edge(result) and result.lower() == node and result.direction == direction
+  claim every top: Node {
+    @is_below(node, top) == (top == node or @is_below(result.upper(), top))
+  } by {
+    edge_separates(self, result)
+  }
+
+  parent = @places[node].parent else panic("it isn't a root")
+  match direction {
+    :up => Lane { from: node, to: parent, direction }
+    :down => Lane { from: parent, to: node, direction }
+  }
+}
+
+// How many lanes are on the path between two nodes, found without walking all of it.
+pub fn Forest.path_size(self, from: Node, destination: Node) -> Int {
+  require @are_joined(from, destination)
+  claim result == @distance(from, destination)
+
+  var top = from
+  while not @is_below(destination, top) {
+    invariant @are_joined(top, destination)
+    invariant @distance(from, destination)
+      == @places[from].depth - @places[top].depth + @distance(top, destination)
+
+    leap = @places[top].leap
+    if @is_below(destination, leap) {
+      lane = @lane_above(top, :up)
+      proof shortens_path(self, lane, destination)
+      top = lane.to
+    } else {
+      proof depths_measure_climb(self, top, leap, destination)
+      top = leap
+    }
+  }
+
+  proof depths_measure_climb(self, destination, top, top)
+  proof distance_is_mutual(self, destination, top)
+  proof paths_are_short(self, top, top)
+  Int(@places[from].depth) + Int(@places[destination].depth) - 2 * Int(@places[top].depth)
+}
+
 pub fn Forest.path(self, from: Node, destination: Node) -> List<Lane> {
   claim if @are_joined(from, destination) {
     result.size == @distance(from, destination)
@@ -260,6 +309,15 @@ fn search_from_middle(links: Graph, start: Node, edit is_seen: [Bool]) -> List<V
   visits
 }
 
+// Where the two leaps from a parent are equally long, its children leap past both. That makes leaps
+// of 1, 3, 7, 15 and so on, like the digits of a skew binary number.
+fn leap_from_child(places: [Place], parent: Node) -> Node {
+  first = places[parent].leap
+  second = places[first].leap
+  is_even = places[parent].depth - places[first].depth == places[first].depth - places[second].depth
+  if is_even { second } else { parent }
+}
+
 // Adds the tree that a search found, and numbers its nodes as it adds them to `preorder`.
 fn plant(edit places: [Place], visits: [Visit], edit preorder: List<Node>) {
   claim places.size == (old places).size
@@ -271,7 +329,12 @@ fn plant(edit places: [Place], visits: [Visit], edit preorder: List<Node>) {
   for visit in visits {
     places[visit.node].parent = visit.parent
     places[visit.node].root = visits[0].node
-    if visit.parent is some(parent) { places[parent].children.push(visit.node) }
+    places[visit.node].depth = u32(visit.distance)
+    places[visit.node].leap = visit.node
+    if visit.parent is some(parent) {
+      places[visit.node].leap = leap_from_child(places, parent)
+      places[parent].children.push(visit.node)
+    }
   }
 
   var stack: List<Node> = [visits[0].node]

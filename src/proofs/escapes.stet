@@ -10,11 +10,34 @@ spec fn are_reached(escapes: Escapes, reached: [Reached]) -> Bool {
   }
 }
 
-// Whether the path from `node` to the destination is a part of the one from `start`.
-spec fn is_inside_path(forest: Forest, node: Node, start: Node, destination: Node) -> Bool {
-  forest.are_joined(node, destination) and every lane: Lane {
-    if forest.is_on_path(lane, node, destination) { forest.is_on_path(lane, start, destination) }
+// Whether the lane, in this direction, is on the climb from `node` to where `top` is below it.
+spec fn is_between(
+  forest: Forest,
+  lane: Lane,
+  direction: Direction,
+  node: Node,
+  top: Node,
+) -> Bool {
+  forest.has_edge(lane)
+    and lane.direction == direction
+    and forest.is_below(node, lane.lower())
+    and not forest.is_below(top, lane.lower())
+}
+
+spec fn is_shortcut(escapes: Escapes, direction: Direction, node: Node, top: Node) -> Bool {
+  (top == node or escapes.forest.is_below(node, top)) and every lane: Lane {
+    if is_between(escapes.forest, lane, direction, node, top) { escapes.lanes.has(lane) }
   }
+}
+
+spec fn are_shortcuts(escapes: Escapes, direction: Direction, shortcuts: [Node]) -> Bool {
+  every node: Node {
+    if shortcuts.get(node) is some(top) { is_shortcut(escapes, direction, node, top) }
+  }
+}
+
+spec fn Shortcuts.are_for(self, escapes: Escapes) -> Bool {
+  are_shortcuts(escapes, :up, @up) and are_shortcuts(escapes, :down, @down)
 }
 
 spec fn are_escape_points(

@@ -31,7 +31,9 @@ spec fn is_placed(places: [Place], preorder: [Node], node: Int) -> Bool {
         and parent.root == place.root
         and parent.number < place.number
         and place.end <= parent.end
+        and place.depth == parent.depth + 1
     })
+    and is_within(places, node, place.leap)
     and (every i in 0..place.children.size { is_child(places, node, i) })
     and first_number(places, node, place.children.size) == place.end
 }
@@ -109,6 +111,36 @@ proof fn shortens_path(forest: Forest, first: Lane, destination: Node) {
     top => separates(forest.places, top, first.from, destination),
     top => separates(forest.places, top, first.to, destination),
   )
+}
+
+// A path that climbs to `top`, or past it, takes one lane for each level on the way.
+proof fn depths_measure_climb(forest: Forest, start: Node, top: Node, end: Node) {
+  require forest.are_joined(start, end), forest.is_below(start, top)
+  require end == top or not forest.is_below(end, top)
+  decreases forest.places[start].number
+  claim forest.are_joined(top, end)
+  claim forest.distance(start, end)
+    == forest.places[start].depth - forest.places[top].depth + forest.distance(top, end)
+
+  subtrees_nest(forest, start, top)
+  if start != top and forest.places[start].parent is some(parent) {
+    shortens_path(forest, Lane { from: start, to: parent, direction: :up }, end)
+    depths_measure_climb(forest, parent, top, end)
+  }
+}
+
+proof fn distance_is_mutual(forest: Forest, a: Node, b: Node) {
+  claim forest.distance(a, b) == forest.distance(b, a)
+}
+
+// What's above a node's ancestor is above the node too.
+pub proof fn ancestors_chain(forest: Forest, node: Node, middle: Node) {
+  require forest.is_below(node, middle)
+  claim every top: Node {
+    if forest.is_below(middle, top) { forest.is_below(node, top) }
+  } by {
+    if forest.is_below(middle, top) { subtrees_nest(forest, middle, top) }
+  }
 }
 
 // Between two different nodes of a tree, there's always a next lane.
