@@ -121,9 +121,6 @@ fn Escapes.climb(edit self, from: Node, other: Node, direction: Direction, edit 
   while not @forest.is_below(other, at) {
     invariant @forest == old @forest and are_shortcuts(self, direction, shortcuts)
     invariant @forest.is_below(from, at) and is_shortcut(self, direction, from, at)
-    invariant every lane: Lane {
-      if (old @lanes).has(lane) { @lanes.has(lane) }
-    }
 
     invariant every lane in @lanes {
       (old @lanes).has(lane) or is_between(@forest, lane, direction, from, other)

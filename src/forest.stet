@@ -50,9 +50,7 @@ fn is_in_preorder(places: [Place], preorder: [Node], node: Size) -> Bool {
 
   // Its children's subtrees follow it with no gaps, and fill the rest of its own.
   var next_number = Int(place.number) + 1
-  for at, below in place.children {
-    invariant next_number == first_number(places, node, at)
-
+  for below in place.children {
     child = places.get(below) else return false
     if child.parent != node or child.number != next_number { return false }
     if child.end <= child.number { return false }
