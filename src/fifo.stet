@@ -24,8 +24,9 @@ pub fn Fifo.push(edit self, message: Message) -> Pushed {
   claim @capacity == old @capacity
   claim (result is :full) == ((old @messages).size == @capacity)
   claim (result is :at_head) == (old @messages).is_empty()
+  claim @is_writer_waiting == (result is :full or old @is_writer_waiting)
   claim if result is :full {
-    @messages == old @messages and @is_writer_waiting
+    @messages == old @messages
   } else {
     @messages.into_list() == (old @messages).into_list() + [message]
   }

@@ -30,12 +30,20 @@ pub LockedFifo is Buffers {
     claim @fifo.messages.items()
       == (old @fifo).messages.items() + if result is :full { [] } else { [message] }
 
+    // It only refuses a message when it's full, and says when the reader has to be told.
+    claim (result is :full) == ((old @fifo).messages.size == @fifo.capacity)
+    claim (result is :at_head) == (old @fifo).messages.is_empty()
+    claim @fifo.is_writer_waiting == (result is :full or old @fifo.is_writer_waiting)
+
     @fifo.push(message)
   }
 
   fn pop(edit self, _number: Int) -> Bool {
     claim @fifo.capacity == old @fifo.capacity
     claim @fifo.messages.items() == (old @fifo).messages.items()[1..]
+
+    // It says when a refused writer has to be told.
+    claim result == old @fifo.is_writer_waiting
 
     @fifo.pop()
   }

@@ -66,6 +66,12 @@ fn run(plan: Plan, options: Run, detail: Detail) -> Verdict {
   claim if succeeds and result is :safe { Outcome.ending returned :drained }
   claim if succeeds and result is :dangerous { options.no_escape }
 
+  // The run is judged by the number of messages that the user asked for.
+  claim before Outcome.ending(_, judged_plan, judged_load) {
+    judged_plan.network == plan.network
+      and (options.messages is none or options.messages == judged_load.messages_per_route)
+  }
+
   remedy: Text = if options.no_escape { report.no_remedy } else { report.remedy(plan, detail) }
   io.write_stdout(report.analysis(plan, detail) + remedy)
 
