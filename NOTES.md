@@ -10,6 +10,16 @@
   tree. Routes may still use just one direction.
 - **What is a route?** Taken as a whole path, from source to destination. A forwarding table can be
   written out as paths, while some sets of paths can't be written as a table.
+- **Should a file say where it ends?** Taken as no. So if a generator dies partway, the routes that
+  it did write are checked, and may be called free of cycles. Only the count of routes shows it.
+- **Does a carriage return alone end a line?** Taken as no: it's a space. So in a file that mixes
+  line endings, a comment can hide the routes after it, and a cycle with them.
+- **How long may a detour be?** Taken as any length, since the tree is only chosen to be shallow. On
+  a ladder of 256 nodes, a route's one hop can become 129, where another tree would need 3.
+- **Should each node get a thread even on a few cores?** Taken as yes, up to 256, since the spec
+  asks for real threads. One thread for each core can be over 40 times as fast.
+- **Should a run stop as soon as part of it freezes?** Taken as no. Under `--no-escape`, a gridlock
+  is only reported once the routes that it doesn't block have sent all of their messages.
 
 ## Rules that must always hold
 
@@ -40,5 +50,6 @@
 - `check` always gives the same report for a file. A run's figures depend on timing, and a short run
   with `--no-escape` may get through a dangerous network by luck.
 - Only a run with `--no-escape` can end in gridlock. One that stops with full buffers in spite of
-  its lanes fails its audit, since the fault would be this tool's and not the network's.
+  its lanes fails its audit, or panics if a message could still have moved, since the fault would be
+  this tool's and not the network's.
 - A run's counts of escapes, detours and hops cover only the messages that were delivered.

@@ -36,7 +36,9 @@ For this one, the report includes:
 | `--threads N` | Start at most N threads (1 to 256, and 256 by default). Nodes share them if there are too few. |
 | `--no-escape` | Run the network as it was given. |
 
-Each thread takes two file descriptors, so 256 threads need a `ulimit -n` of about 600.
+A run with many more threads than cores is slow. One route along a chain of 256 nodes takes over a
+minute on four cores, or under 2 s with `--threads 4`. Each thread also takes two file descriptors,
+so 256 threads need a hard limit (`ulimit -Hn`) of about 600.
 
 | Exit code | Meaning |
 |-|-|
@@ -45,6 +47,8 @@ Each thread takes two file descriptors, so 256 threads need a `ulimit -n` of abo
 | 2 | The command line or the file is wrong. |
 | 3 | The report couldn't be written. |
 | 4 | A run failed its own audit, which would be a bug in this tool. |
+| 101 | Another of its own checks failed, which would be a bug too. |
+| 102 | It ran out of memory, or of file descriptors. The message says "Memory" for both. |
 
 ## How it works
 
@@ -74,7 +78,7 @@ The proofs below rest on three checks, which are made before any traffic is sent
 tool would panic, with exit code 101. That they always pass is only tested.
 
 - The groups of buffers that the graph library finds are exactly those that wait on each other.
-- Each tree is numbered correctly.
+- Each tree's nodes have the right numbers and depths.
 - Each node at which a message can escape is in the same tree as its destination.
 
 Every run also ends with an audit, that each accepted message arrived at its destination exactly
@@ -114,7 +118,8 @@ once, or is still in a gridlock that `--no-escape` allowed. For a gridlock it on
 
 **The verdict** (src/ledger.stet, src/traffic.stet)
 - A run only succeeds if its records show every accepted message at its destination exactly once, no
-  other arrival, as many messages as were asked for, and empty buffers.
+  other arrival, as many messages in all as were asked for, and empty buffers. That each route sends
+  its own share is only tested.
 - A gridlock is only reported under `--no-escape`, and is a circle of full buffers whose first
   messages each want the next one.
 
