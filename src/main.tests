@@ -41,6 +41,14 @@ const triangle_report: Str = """
 
   """
 
+const triangle_gridlock: Str = """
+  GRIDLOCK: 3 messages are stuck. These buffers are full:
+    a->b  waits on  b->c
+    b->c  waits on  c->a
+    c->a  waits on  a->b
+
+  """
+
 const chain_report: Str = """
   Network: 3 nodes, 4 buffers with 6 slots, 2 routes
 
@@ -114,18 +122,23 @@ test "a triangle freezes without escape lanes, and drains with them" with scenar
     frozen = run_command("run triangle --no-escape")
     expect frozen.exit_code == 1 and frozen.stdout.contains("Escape lanes: turned off\n")
     expect frozen.stdout.contains("Traffic: 33,334 messages per route, 3 nodes on 3 threads\n")
-    expect frozen.stdout.ends_with("""
-      GRIDLOCK: 3 messages are stuck. These buffers are full:
-        a->b  waits on  b->c
-        b->c  waits on  c->a
-        c->a  waits on  a->b
-
-      """)
+    expect frozen.stdout.ends_with(triangle_gridlock)
 
     drained = run_command("run triangle --messages 20")
     expect drained.exit_code == 0 and drained.stdout.starts_with(triangle_report)
     expect drained.stdout.contains("(escape)")
     expect drained.stdout.contains("extra hops: mean 1.0, most 1\n")
+  })
+}
+
+test "a freeze is reported while another route still has messages to send" with scenarios {
+  threads = each(1, 2, 256)
+  with_tool(() => {
+    frozen = run_command(
+      "run - --no-escape --messages 1000000000 --threads {threads}",
+      input: samples.bypassed_triangle,
+    )
+    expect frozen.exit_code == 1 and frozen.stdout.ends_with(triangle_gridlock)
   })
 }
 

@@ -5,6 +5,10 @@ import ./network { Network }
 // Three nodes, each of which sends the long way round to the one before it.
 pub const triangle: Str = "link a b\nlink b c\nlink c a\nroute a b c\nroute b c a\nroute c a b\n"
 
+// The same, and a route that its gridlock doesn't block.
+pub const bypassed_triangle: Str =
+  "link a b\nlink b c\nlink c a\nroute a b c\nroute b c a\nroute c a b\nroute b a\n"
+
 // A ring in which every node sends `reach` hops clockwise.
 pub fn ring(size: Int, reach: Size) -> Text {
   var text = ""
