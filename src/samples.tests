@@ -22,7 +22,7 @@ pub fn ring(size: Int, reach: Size) -> Text {
 
 // Makes a network of up to `max_nodes` whose routes are random walks, linked as they go. Few walks
 // tend to be free of cycles or to lie apart, and many tend to tangle.
-pub fn random_network(seed: u32, max_nodes: Int) -> Network {
+pub fn random_file(seed: u32, max_nodes: Int) -> Text {
   var rng = random.new(seed), text = "", links = Set<(Int, Int)>()
   node_count = rng.between(2, max_nodes)
   for _ in 0..rng.between(1, 3 * node_count) {
@@ -45,7 +45,34 @@ pub fn random_network(seed: u32, max_nodes: Int) -> Network {
     text.add("route {stops.map(stop => "n{stop}").join(" ")}\n")
   }
 
-  network.parse(text)
+  text
+}
+
+pub fn random_network(seed: u32, max_nodes: Int) -> Network {
+  network.parse(random_file(seed, max_nodes))
+}
+
+// Makes a circle that's sure to freeze under endless traffic, since a route goes round it so often
+// that it fills before any message leaves. That route may have a long way to come, and the circle
+// may pass through n0. Two more routes share its nodes, and are never blocked by it.
+pub fn random_trap(seed: u32) -> Text {
+  var rng = random.new(seed), text = ""
+  circle = List.filled_by(rng.between(3, 5), i => {
+    if i == 0 and rng.chance(0.5) { "n0" } else { "c{i}" }
+  })
+
+  approach = List.filled_by(rng.between(1, 30), i => "a{i}") + circle[..1]
+  for i in 1..approach.size { text.add("link {approach[i - 1]} {approach[i]}\n") }
+  for i, node in circle {
+    text.add("link {node} {circle[(i + 1) % circle.size]} {rng.between(1, 4)}\n")
+  }
+
+  lap = "{circle[1..].join(" ")} {circle[0]} "
+  text
+    + "link {circle[0]} exit\n"
+    + "route {approach.join(" ")} {lap.repeat(1000)}exit\n"
+    + "route {circle[0]} exit\n"
+    + "route {circle[2]} {circle[1]} {circle[0]} exit\n"
 }
 
 // A plain version of the dependency graph: whether a route takes these two channels in a row.

@@ -53,6 +53,32 @@ test "without lanes, a run only freezes in a cycle that was reported" (seed: u32
   }
 }
 
+test "a run that freezes anywhere ends, with only blocked messages left" (seed: u32, threads: u8) {
+  plan = Plan(network.parse(samples.random_file(seed, 6) + samples.random_trap(seed)))
+  load = Load { messages_per_route: Int.max_value(), may_escape: false }
+  outcome = run(plan, load, 1 + Int(threads) % 12)
+  expect outcome.ending(plan, load) == :frozen
+  expect outcome.audit.strays == 0
+  expect outcome.audit.accepted == outcome.audit.delivered + outcome.stuck_count()
+  for number, held in plan.buffers() {
+    message = outcome.contents[number].messages.first() else continue
+    expect plan.step(held, message) is :forward(next, _)
+      and outcome.contents[plan.number(next)].messages.size == plan.channel(next).capacity
+  }
+}
+
+test "a crowded circle that can't freeze delivers its whole load without lanes" {
+  // One buffer has room for every message, while the other two keep filling up.
+  plan = Plan(network.parse(samples.triangle.replace("link c a", "link c a 1000")))
+  load = Load { messages_per_route: 60, may_escape: false }
+  threads = each(1, 3)
+  simulate(only: [], () => {
+    outcome = run(plan, load, threads)
+    expect outcome.audit == Audit { accepted: 180, delivered: 180, strays: 0 }
+    expect outcome.ending(plan, load) == :drained
+  })
+}
+
 test "a run that loses, repeats or never sends a message is faulty" {
   plan = Plan(network.parse(samples.triangle))
   load = Load { messages_per_route: 1 }
