@@ -18,8 +18,6 @@
   a ladder of 256 nodes, a route's one hop can become 129, where another tree would need 3.
 - **Should each node get a thread even on a few cores?** Taken as yes, up to 256, since the spec
   asks for real threads. One thread for each core can be over 40 times as fast.
-- **Should a run stop as soon as part of it freezes?** Taken as no. Under `--no-escape`, a gridlock
-  is only reported once the routes that it doesn't block have sent all of their messages.
 
 ## Rules that must always hold
 
@@ -28,10 +26,14 @@
    network never freezes.
 3. Routes that are already free of cycles get no extra lanes, and no lane is added that no message
    could use.
-4. Every accepted message reaches its destination exactly once.
+4. Every accepted message reaches its destination exactly once, or is still in a buffer when a run
+   without lanes ends in gridlock.
 5. No buffer ever holds more than its capacity.
 6. A cycle or a gridlock is reported if there is one, and only then.
 7. Lanes add at most 2(n - 1) slots to a network of n nodes.
+8. A run without lanes that freezes anywhere ends and says so, however many messages are left to
+   send.
+9. A run is only cut short by a real gridlock. One that's just slow or crowded sends its whole load.
 
 ## Other rules that a user would notice
 
@@ -52,4 +54,6 @@
 - Only a run with `--no-escape` can end in gridlock. One that stops with full buffers in spite of
   its lanes fails its audit, or panics if a message could still have moved, since the fault would be
   this tool's and not the network's.
+- A run that's cut short still shows the messages per route that were asked for, and `accepted` says
+  how many were sent. If several circles have frozen, it shows one, and counts all that's stuck.
 - A run's counts of escapes, detours and hops cover only the messages that were delivered.

@@ -34,7 +34,7 @@ For this one, the report includes:
 | `--all` | Show every row of each list, and not just the first 12. |
 | `--messages N` | Send N messages on each route. By default the routes share 100,000, rounded up. |
 | `--threads N` | Start at most N threads (1 to 256, and 256 by default). Nodes share them if there are too few. |
-| `--no-escape` | Run the network as it was given. |
+| `--no-escape` | Run the network as it was given, and stop sending if any of it freezes. |
 
 A run with many more threads than cores is slow. One route along a chain of 256 nodes takes over a
 minute on four cores, or under 2 s with `--threads 4`. Each thread also takes two file descriptors,
@@ -62,8 +62,13 @@ A lane has one slot, and is added only if some message could use it. So n nodes 
 2(n - 1) slots, however many links and routes they have.
 
 A run ends when every thread is asleep with nothing to wake it, so gridlock is detected exactly and
-not by a timeout. In the report, a *detour* is a journey with more hops than its route, *peak* is the
-most that a buffer held, and *stalls* is how often its writer found it full.
+not by a timeout. Under `--no-escape`, the threads that are still at work also take turns to look for
+a circle of full buffers that has frozen. Once one is found, all routes soon stop sending, and the
+messages that were accepted go on until they're delivered or stuck. So the wait for a gridlock's
+report doesn't depend on `--messages`.
+
+In the report, a *detour* is a journey with more hops than its route, *peak* is the most that a
+buffer held, and *stalls* is how often its writer found it full.
 
 On four cores, a 32 by 32 torus with a million routes is checked in 1.3 s. Its 20 million hops
 take about 27 s on 256 threads, or 3 s on 4, in under 500 MB.
@@ -116,6 +121,13 @@ once, or is still in a gridlock that `--no-escape` allowed. For a gridlock it on
   The switchboard loses none, and calls a run finished only when all threads count as asleep and no
   alert is pending.
 
+**Cutting a run short** (src/lookout.stet)
+- A thread only stops its routes early if it has found a gridlock, or if one that has found a
+  gridlock has raised the alarm.
+- A look finds a gridlock just when, by the waits that it read, some buffers wait only for each
+  other. Each of those waits is that of a full buffer's first message. That it reads all the waits
+  that matter, and at one instant, and that such buffers can never move again, are only tested.
+
 **The verdict** (src/ledger.stet, src/traffic.stet)
 - A run only succeeds if its records show every accepted message at its destination exactly once, no
   other arrival, as many messages in all as were asked for, and empty buffers. That each route sends
@@ -133,6 +145,9 @@ drains, with no wake-up lost, is only tested. A run that fell short couldn't rep
   threads and their sleeping, which are tested on random networks, both simulated with varied
   interleavings and real. The routing rule is also tried in every state that endless traffic can
   reach on a few small networks.
+- **That a freeze soon ends a run.** Circles of several sizes and capacities freeze early and late
+  under an endless load, simulated and on real threads. The search of every order also checks that a
+  look finds each gridlock and raises no false alarm.
 - **Reading the file,** though each route that's accepted is proved to be an unbroken path that ends
   on first reaching its destination.
 - **The report,** with its figures for detours and buffer use, and the exit codes.

@@ -14,8 +14,17 @@ pub type Fifo {
 }
   // No buffer ever holds more than its capacity.
   claim @messages.size <= @usage.peak <= @capacity
+  claim if @is_writer_waiting { @messages.size == @capacity }
 
 pub fn Fifo.new(capacity: Capacity) -> Fifo { Fifo { capacity } }
+
+// The first message, if the buffer is jammed: it has refused its writer, and is still full.
+pub fn Fifo.jammed_head(self) -> Message? {
+  claim if result is some(head) { @messages.size == @capacity and head == @messages[0] }
+  claim (result is none) == not @is_writer_waiting
+
+  if @is_writer_waiting { @messages.first() } else { none }
+}
 
 // `at_head` means that the buffer was empty, so its reader has to be told.
 pub type Pushed = full | at_head | behind_others

@@ -11,6 +11,7 @@ import ./plan { Buffer, Message, Plan, Step }
 // Each buffer has a lock of its own, and is chosen by its `Plan.number`.
 pub port Buffers {
   head(number: Int) -> Message?
+  jammed_head(number: Int) -> Message?
   push(number: Int, message: Message) -> Pushed
   pop(number: Int) -> Bool
   snapshot(number: Int) -> Fifo
@@ -23,6 +24,12 @@ pub LockedFifo is Buffers {
     claim result == @fifo.messages.items().first()
 
     @fifo.messages.first()
+  }
+
+  fn jammed_head(self, _number: Int) -> Message? {
+    claim result == @fifo.jammed_head()
+
+    @fifo.jammed_head()
   }
 
   fn push(edit self, _number: Int, message: Message) -> Pushed {
@@ -63,6 +70,9 @@ pub fn empty_buffers(plan: Plan) -> List<LockedFifo> {
 }
 
 pub data Load { messages_per_route: Int, may_escape: Bool = true }
+
+// Under this load, no route has anything left to send.
+pub fn Load.cut_short(self) -> Load { Load { ..self, messages_per_route: 0 } }
 
 // The routes that begin in one buffer. They take turns, so each sends its first message, then each
 // its second, and so on.
@@ -393,7 +403,14 @@ fn Forwarder.serve_line(edit self, plan: Plan, load: Load, buffer: Buffer, edit 
   @outlet(buffer).is_full = false
   while @outlet(buffer).line.first() is some(ticket) {
     is_void = ticket.moves != @inlets[ticket.inlet].moves
-    if not is_void and @try_move(plan, load, ticket.inlet, edit outbox) is not :moved { return }
+    if not is_void {
+      match @try_move(plan, load, ticket.inlet, edit outbox) {
+        :moved => {}
+        :blocked(_, _) => return
+        :empty => @inlets[ticket.inlet].is_active = false  // Its load was cut short as it waited.
+      }
+    }
+
     @outlet(buffer).line.pop_front()
   }
 }

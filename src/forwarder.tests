@@ -1,5 +1,6 @@
 import random
 import ./ledger { Audit, Journeys }
+import ./lookout
 import ./samples
 
 // Starts these nodes, and handles every alert in order on one thread.
@@ -66,6 +67,8 @@ Replay is Buffers {
     if @answers.get(@calls - 1) is some(:head(message)) { message } else { none }
   }
 
+  fn jammed_head(self, number: Int) -> Message? { @fifos[number].jammed_head() }
+
   fn push(edit self, number: Int, message: Message) -> Pushed {
     if @is_live() { @answers.push(:pushed(@fifos[number].push(message))) }
     if @answers.get(@calls - 1) is some(:pushed(pushed)) { pushed } else { :full }
@@ -131,8 +134,15 @@ fn World.has_room(self, plan: Plan, buffer: Buffer) -> Bool {
   @fifos[plan.number(buffer)].messages.size < plan.channel(buffer).capacity
 }
 
-// Checks a world in which nothing more will happen, and returns whether it has frozen.
-fn World.expect_fair_end(self, plan: Plan, load: Load) -> Bool {
+// What a lookout would say if it looked now.
+fn World.looks_frozen(self, plan: Plan, load: Load) -> Bool {
+  with Buffers = Replay { fifos: @fifos, answers: [], known: 0 } {
+    lookout.is_frozen(plan, lookout.buffers_to_watch(plan, load))
+  }
+}
+
+// Checks the messages that were accepted, in a world in which nothing more will happen.
+fn World.expect_none_lost(self, plan: Plan, load: Load) {
   stuck = @fifos.sum(fifo => fifo.messages.size)
   audit = @outbox.ledger.audit()
   expect audit.strays == 0 and audit.delivered + stuck == audit.accepted
@@ -145,16 +155,39 @@ fn World.expect_fair_end(self, plan: Plan, load: Load) -> Bool {
     expect plan.step(held, message) is :forward(next, _) and not @has_room(plan, next)
   }
 
+  expect @looks_frozen(plan, load) == (stuck > 0)
+}
+
+// Checks that the whole load was offered too, and returns whether the world has frozen.
+fn World.expect_fair_end(self, plan: Plan, load: Load) -> Bool {
+  @expect_none_lost(plan, load)
   for inlet in @nodes.flat_map(node => copy node.inlets) {
     :source(source) = inlet.origin else continue
     expect source.serial == load.messages_per_route or not @has_room(plan, source.entry)
   }
 
-  if stuck == 0 {
-    expect audit.delivered == load.messages_per_route * plan.network.routes.size
+  if @fifos.any(fifo => not fifo.messages.is_empty()) { return true }
+  expect @outbox.ledger.audit().delivered == load.messages_per_route * plan.network.routes.size
+  false
+}
+
+test "a source that's cut short as it waits doesn't hold up the message behind it" {
+  plan = Plan(network.parse("link a b\nlink b c\nroute b c\nroute a b c"))
+  load = Load { messages_per_route: 5, may_escape: false }
+  var world = World(plan)
+
+  // While c does nothing, b's own route and then a's message get in line for b->c.
+  for node in [1, 0, 1] {
+    while world.choices().first_where(choice => choice.node == node) is some(choice) {
+      world.advance(plan, load, copy choice)
+    }
   }
 
-  stuck > 0
+  while world.choices().first() is some(choice) {
+    world.advance(plan, load.cut_short(), copy choice)
+  }
+
+  expect world.outbox.ledger.audit() == Audit { accepted: 2, delivered: 2, strays: 0 }
 }
 
 // All of a world that bears on its future, in a form that a Set can hold.
@@ -203,9 +236,13 @@ fn can_freeze(text: Str, load: Load) -> Bool {
   while todo.pop() is some(world) {
     choices = world.choices()
     if choices.is_empty() and world.expect_fair_end(plan, load) { has_frozen = true }
+    looks_frozen = world.looks_frozen(plan, load)
     for choice in choices {
       var next = copy world
       next.advance(plan, load, choice)
+
+      // No alarm is false, since what looks frozen stays so to the end, where it's checked.
+      if looks_frozen { expect next.looks_frozen(plan, load) }
       if seen.add(next.fingerprint(plan)) { todo.push(next) }
     }
   }
@@ -236,13 +273,19 @@ test "nor does one whose messages share a line or a wide buffer" {
 }
 
 // Runs to the end in a random order. Some nodes are far slower than others, so that lines build up.
-fn run_at_random(plan: Plan, load: Load, seed: u32) -> World {
-  var rng = random.new(seed), world = World(plan)
+// Before each event, there's a `cut_chance` that its node's load is cut short.
+fn run_at_random(plan: Plan, load: Load, seed: u32, cut_chance: F64 = 0.0) -> World {
+  var rng = random.new(seed), world = World(plan), loads = world.nodes.map(_ => load)
   speeds = world.nodes.map(_ => rng.choice([0.05, 0.3, 1.0]) else panic("there are speeds"))
   loop {
     choices = world.choices()
     choice = rng.choice(choices) else return world
-    if rng.chance(speeds[choice.node]) { world.advance(plan, load, choice) }
+    if not rng.chance(speeds[choice.node]) { continue }
+    if world.work[choice.node] is none and rng.chance(cut_chance) {
+      loads[choice.node] = load.cut_short()
+    }
+
+    world.advance(plan, loads[choice.node], choice)
   }
 }
 
@@ -255,6 +298,12 @@ test "random networks lose no message or wake-up, in random orders of events" (
     load = Load { messages_per_route: 4, may_escape }
     _ = run_at_random(plan, load, order).expect_fair_end(plan, load)
   }
+}
+
+test "nor do they if their nodes stop sending at random times" (seed: u32, order: u32) {
+  plan = Plan(samples.random_network(seed, 10))
+  load = Load { messages_per_route: 4, may_escape: false }
+  run_at_random(plan, load, order, cut_chance: 0.1).expect_none_lost(plan, load)
 }
 
 test "random orders often escape, stall in a lane, and freeze without lanes" {

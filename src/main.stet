@@ -4,6 +4,7 @@ import system
 import ./cycles
 import ./forwarder { Buffers, Forwarder, Load }
 import ./ledger { Ledger }
+import ./lookout { Lookout, Watch }
 import ./network
 import ./plan { Plan }
 import ./report { Detail }
@@ -14,6 +15,9 @@ claim never uses Buffers.push except [Forwarder.try_move]
 claim never uses Buffers.pop except [Forwarder.try_move]
 claim never uses Ledger.record_acceptance except [Forwarder.try_move]
 claim never uses Ledger.record_arrival except [Forwarder.try_move]
+
+// Only a thread that has seen a gridlock can tell the others to stop sending.
+claim never uses Watch.raise_alarm except [Lookout.reports_gridlock]
 
 const default_message_total = 100_000
 

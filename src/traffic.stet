@@ -1,10 +1,11 @@
 // Runs a plan on real threads, with every route sending as fast as its first buffer allows, until
-// no message can move.
+// no message can move. If part of the network freezes, the routes stop sending.
 import cores
 import tasks { Notify }
 import ./fifo { Fifo }
 import ./forwarder { Alert, Buffers, Forwarder, Load, Outbox }
 import ./ledger { Audit, Journeys, Ledger }
+import ./lookout { Lookout, Rota, Watch }
 import ./network { Node }
 import ./plan { Buffer, Plan }
 import ./switchboard { Envelope, Switchboard }
@@ -63,15 +64,29 @@ fn Crew.sleep(self, thread: Size) -> Bool {
   false
 }
 
-fn Crew.work(self, thread: Size, plan: Plan, load: Load, all_forwarders: [Forwarder]) -> Ledger {
+fn Crew.work(
+  self,
+  thread: Size,
+  plan: Plan,
+  whole_load: Load,
+  all_forwarders: [Forwarder],
+  watched: [Int],
+) -> Ledger {
   // A thread can't count as asleep while it has an alert to send, or the run could end too soon.
   claim before Board.collect(_, _) {
     after Forwarder.handle(_) returned _ { Crew.dispatch returned _ }
   }
 
+  // Its routes only stop sending once there's word of a gridlock.
+  claim before Forwarder.handle(_, _, given, _, _) {
+    given == whole_load
+      or (given == whole_load.cut_short() and Lookout.reports_gridlock returned true)
+  }
+
   first_node = @first_node(thread)
   var forwarders = copy all_forwarders[first_node..@first_node(thread + 1)]
   var outbox = Outbox {}, batch = List<Alert>()
+  var load = whole_load, lookout = Lookout {}
   for each in forwarders { each.start(edit outbox) }
 
   loop {
@@ -80,6 +95,7 @@ fn Crew.work(self, thread: Size, plan: Plan, load: Load, all_forwarders: [Forwar
       forwarders[Int(alert.node) - first_node].handle(plan, load, alert.event, edit outbox)
     }
 
+    if lookout.reports_gridlock(plan, watched, batch.size) { load = whole_load.cut_short() }
     batch.clear()
 
     @dispatch(thread, edit outbox.alerts)
@@ -139,6 +155,7 @@ pub fn run(plan: Plan, load: Load, most_threads: ThreadCount) -> Outcome {
   claim result.gridlock.is_empty() == result.contents.all(fifo => fifo.messages.is_empty())
 
   forwarders = forwarder.for_plan(plan)
+  watched = lookout.buffers_to_watch(plan, load)
   thread_count = min(forwarders.size, most_threads)
   crew = Crew {
     node_count: forwarders.size,
@@ -147,8 +164,12 @@ pub fn run(plan: Plan, load: Load, most_threads: ThreadCount) -> Outcome {
 
   with Buffers = forwarder.empty_buffers(plan),
       Board = Switchboard(thread_count),
+      Watch = Rota(watched.size),
       Records = Ledger() {
-    cores.each(thread_count, thread => Records.merge(crew.work(thread, plan, load, forwarders)))
+    cores.each(
+      thread_count,
+      thread => Records.merge(crew.work(thread, plan, load, forwarders, watched)),
+    )
 
     contents = plan.buffers().map(buffer => Buffers.snapshot(plan.number(buffer)))
     Outcome {
