@@ -1,5 +1,5 @@
 // These tests run the real main on a simulated machine.
-import server/scenarios { CommandResult, run_command }
+import server/scenarios { CommandResult, run_command, write_file }
 import ./samples
 
 const chain: Str = "link a b\nlink b c 2 # wide\nroute a b c\nroute c b\n"
@@ -89,6 +89,41 @@ test "bad input exits with 2" with scenarios {
       == CommandResult { exit_code: 2, stderr: "gridlock: \"x\": no such file or folder\n" }
     expect run_command("check -", input: "link a a")
       == CommandResult { exit_code: 2, stderr: "gridlock: line 1: a can't be linked to itself\n" }
+  })
+}
+
+const stray_return: Str = "a carriage return has more text after it. End each line with a line feed"
+
+test "a carriage return can't hide part of a file" with scenarios {
+  command = each("check -", "check old.net", "run - --no-escape", "run old.net")
+  (input, problem) = each(
+    (
+      "link a b\nlink b c\nlink c a\nroute a b c\n# the rest\rroute b c a\rroute c a b\n",
+      "line 5: {stray_return}",
+    ),
+    ("link a b\rlink b c\rroute a b c\r", "line 1: {stray_return}"),
+    ("link a b\nlink b c\nroute a b\rc\n", "line 3: {stray_return}"),
+    ("link a b\nlink b b\n# later\rroute a b\n", "line 2: b can't be linked to itself"),
+  )
+  with_tool(() => {
+    write_file("old.net", input)
+    expect run_command(command, input: input)
+      == CommandResult { exit_code: 2, stderr: "gridlock: {problem}\n" }
+  })
+}
+
+test "carriage returns at the end of a line are ignored" with scenarios {
+  with_tool(() => {
+    ring = "# a ring\r\nlink a b\r\nlink b c\r\nlink c a\r\n\r\n"
+      + "route a b c # first\r\nroute b c a\r\nroute c a b\r\n"
+    ring_report = triangle_report
+      .replace("line 6", "line 8")
+      .replace("line 5", "line 7")
+      .replace("line 4", "line 6")
+    expect run_command("check -", input: ring)
+      == CommandResult { exit_code: 1, stdout: ring_report }
+    expect run_command("check -", input: "link a b\r\r\nlink b c 2 # wide\r \t\nroute a b c\r")
+      == CommandResult { stdout: chain_report.replace("2 routes", "1 route") }
   })
 }
 
