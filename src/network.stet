@@ -125,7 +125,19 @@ fn Builder.add_route(edit self, stops: [Str], line: Int) {
   @network.routes.push(Route { hops, destination, line })
 }
 
+// Whether an editor that also ends lines at carriage returns would show text on a later line.
+spec fn has_hidden_line(line: [u8]) -> Bool {
+  any at in 0..line.size {
+    line[at] == '\r' and any later in at..line.size { line[later] is not (' ' | '\t' | '\r') }
+  }
+}
+
 pub fn parse(input: [u8]) -> Network {
+  // No carriage return hides a link or a route.
+  claim if succeeds {
+    every line in input.split('\n').remaining() { not has_hidden_line(line) }
+  }
+
   var builder = Builder {}, line = 0
   for bytes in input.split('\n') {
     line += 1

@@ -39,3 +39,53 @@ test "a line of any other shape is refused" {
   expect refusal(each("link a", "link a c 1 1", "route a", "node a"))
     == "line 3: expected `link NODE NODE [CAPACITY]` or `route NODE NODE...`"
 }
+
+type Content = link | route | nothing
+
+table Ending | text: Str {
+  unix       | "\n"
+  windows    | "\r\n"
+  padded     | "\r \t\r\n"
+  old_mac    | "\r"
+}
+
+data ShownLine { content: Content, has_comment: Bool, ending: Ending }
+
+// An editor ends a line at either character, so it shows each of these lines by itself.
+test "a file is read just as an editor shows it, or refused where it wouldn't be" (
+  lines: List<ShownLine>,
+) {
+  var file = "link a b\nroute a b\n", links = 1, routes = 1
+  var line_number = 3, is_after_return = false
+  var first_bad_line: Int? = none
+  for i, line in lines {
+    match line.content {
+      :link => {
+        file.add("link a n{i}")
+        links += 1
+      }
+      :route => {
+        file.add("route b a")
+        routes += 1
+      }
+      :nothing => {}
+    }
+
+    if line.has_comment { file.add("# a remark") }
+    if is_after_return and (line.has_comment or line.content is not :nothing) {
+      first_bad_line = first_bad_line else line_number
+    }
+
+    file.add(line.ending.text)
+    is_after_return = not line.ending.text.ends_with("\n")
+    if not is_after_return { line_number += 1 }
+  }
+
+  network = parse(file) catch e {
+    expect first_bad_line is some(bad) and e.message.starts_with("line {bad}: a carriage return")
+    return
+  }
+
+  expect network.channels.size == 2 * links and network.routes.size == routes
+  expect first_bad_line is none
+}
