@@ -12,8 +12,6 @@
   written out as paths, while some sets of paths can't be written as a table.
 - **Should a file say where it ends?** Taken as no. So if a generator dies partway, the routes that
   it did write are checked, and may be called free of cycles. Only the count of routes shows it.
-- **Does a carriage return alone end a line?** Taken as no: it's a space. So in a file that mixes
-  line endings, a comment can hide the routes after it, and a cycle with them.
 - **How long may a detour be?** Taken as any length, since the tree is only chosen to be shallow. On
   a ladder of 256 nodes, a route's one hop can become 129, where another tree would need 3.
 - **Should each node get a thread even on a few cores?** Taken as yes, up to 256, since the spec
@@ -34,10 +32,14 @@
 8. A run without lanes that freezes anywhere ends and says so, however many messages are left to
    send.
 9. A run is only cut short by a real gridlock. One that's just slow or crowded sends its whole load.
+10. No carriage return can hide a link or a route from the check.
 
 ## Other rules that a user would notice
 
 - A name is any word without `#` or control characters, and its case matters.
+- Lines end at line feeds, and are counted by them. A line is refused if a carriage return in it is
+  followed by anything but spaces, tabs or more carriage returns, even in a comment. The first bad
+  line is the one that's reported, and this fault comes before any other on it.
 - A link comes before the routes that use it. Two nodes have at most one link, a node has none to
   itself, and a capacity is from 1 to 4,294,967,295.
 - A route may repeat another route, visit a node twice or end at its source. It can't pass through

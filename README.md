@@ -21,7 +21,10 @@ runs the result under heavy traffic.
     route b c a
     route c a b
 
-For this one, the report includes:
+Lines may have Unix or Windows endings. A carriage return with more text after it on its line is
+refused, even in a comment.
+
+For the network above, the report includes:
 
     Dangerous cycles: in 1 group of buffers
       A cycle of 3, among 3 that wait on each other:
@@ -149,7 +152,8 @@ drains, with no wake-up lost, is only tested. A run that fell short couldn't rep
   under an endless load, simulated and on real threads. The search of every order also checks that a
   look finds each gridlock and raises no false alarm.
 - **Reading the file,** though each route that's accepted is proved to be an unbroken path that ends
-  on first reaching its destination.
+  on first reaching its destination, and a file that's accepted is proved to have no text after a
+  carriage return on any line.
 - **The report,** with its figures for detours and buffer use, and the exit codes.
 - **Size and speed.** The built program runs traffic on up to 100,000 nodes, and checks networks of
   several shapes with 200,000, in about a second each.

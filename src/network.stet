@@ -132,6 +132,9 @@ spec fn has_hidden_line(line: [u8]) -> Bool {
   }
 }
 
+// All that may follow a carriage return on its line.
+const line_padding = ascii_set(" \t\r")
+
 pub fn parse(input: [u8]) -> Network {
   // No carriage return hides a link or a route.
   claim if succeeds {
@@ -141,6 +144,10 @@ pub fn parse(input: [u8]) -> Network {
   var builder = Builder {}, line = 0
   for bytes in input.split('\n') {
     line += 1
+    if bytes.find('\r') is some(at) and bytes.skip(at, line_padding) < bytes.size {
+      fail invalid(line, "a carriage return has more text after it. End each line with a line feed")
+    }
+
     text = bytes.cut('#').0.utf8() else fail invalid(line, "it isn't UTF-8")
     words = text.trim_prefix("\u{feff}").words().list()
     match words {

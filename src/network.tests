@@ -29,6 +29,18 @@ test refusal {
   [0xff]          => "line 3: it isn't UTF-8"
 }
 
+test "text after a carriage return is refused, ahead of any other fault on its line" {
+  line = each(
+    "link a c\r2".bytes,
+    "route a b #\r \t\rx".bytes,
+    "\r# a remark".bytes,
+    "route a b\r\u{c}".bytes,
+    "link d d\r1".bytes,
+    [0xff, '\r', 0xff],
+  )
+  expect refusal(line).starts_with("line 3: a carriage return")
+}
+
 test "a capacity out of range is refused" {
   slots = each("0", "-1", "1.5", "c", "4294967296", "99999999999999999999")
   expect refusal("link a c {slots}")
