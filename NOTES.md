@@ -2,20 +2,7 @@
 
 ## Open questions about the spec
 
-- **Which blocked messages get an escape lane?** The spec says that a blocked message can always
-  wait for one, and also that routes free of cycles get none. Both can't hold for every message, so
-  this is settled route by route. A route that takes part in a cycle has an escape at every node
-  that forwards it. Any other route has none, and only waits for buffers that are sure to drain.
-- **Can a connection be one-way?** Taken as no, since a message has to go both up and down the
-  tree. Routes may still use just one direction.
-- **What is a route?** Taken as a whole path, from source to destination. A forwarding table can be
-  written out as paths, while some sets of paths can't be written as a table.
-- **Should a file say where it ends?** Taken as no. So if a generator dies partway, the routes that
-  it did write are checked, and may be called free of cycles. Only the count of routes shows it.
-- **How long may a detour be?** Taken as any length, since the tree is only chosen to be shallow. On
-  a ladder of 256 nodes, a route's one hop can become 129, where another tree would need 3.
-- **Should each node get a thread even on a few cores?** Taken as yes, up to 256, since the spec
-  asks for real threads. One thread for each core can be over 40 times as fast.
+None.
 
 ## Rules that must always hold
 
@@ -36,6 +23,16 @@
 
 ## Other rules that a user would notice
 
+- Escapes are given route by route. A route that takes part in a cycle has one at every node that
+  forwards it. Any other route has none, and only waits for buffers that are sure to drain.
+- Every link is two-way, though routes may use just one direction.
+- A route is a whole path, from source to destination.
+- A file has no end marker. If a generator dies partway, the routes that it did write are checked,
+  and may be called free of cycles. Only the count of routes shows it.
+- A detour has no limit beyond the one that README.md gives, since the tree is only chosen to be
+  shallow. On a ladder of 256 nodes, a route's one hop can become 129.
+- Each node gets a thread by default, up to 256, however few cores there are. A run that's out of
+  file descriptors stops as README.md describes, and doesn't fall back on fewer threads.
 - A name is any word without `#` or control characters, and its case matters.
 - Lines end at line feeds, and are counted by them. A line is refused if a carriage return in it is
   followed by anything but spaces, tabs or more carriage returns, even in a comment. The first bad
