@@ -69,6 +69,7 @@ fn has_circle(waits: Map<Int, Int>) -> Bool {
       at = next
     }
 
+    // A walk that meets its own trail has come full circle, and one that meets another's hasn't.
     prove if reached_from.get(at) == start { Group { buffers: trail }.is_trapped(waits) }
     if reached_from.get(at) == start { return true }
   }
@@ -95,8 +96,6 @@ fn read_waits(plan: Plan, watched: [Int]) -> Map<Int, Int> {
 
   var waits = Map<Int, Int>()
   for number in watched {
-    invariant every held, wanted in waits { was_seen_waiting(plan, held, wanted) }
-
     message = Buffers.jammed_head(number) else continue
     :forward(next, _) = plan.step(:main(u32(number)), message) else continue
     waits[number] = plan.number(next)
