@@ -4,7 +4,9 @@ import ./cycles
 import ./forwarder { Buffers, Load }
 import ./plan { Plan }
 
-// A look reads every watched buffer, so it's only due after this many alerts for each of them.
+// A look holds up all threads while it reads each watched buffer, so it's only due after this much
+// work.
+const alerts_per_look = 4096
 const alerts_per_watched_buffer = 16
 
 // A thread only takes the rota's lock after this many alerts.
@@ -110,8 +112,9 @@ pub fn is_frozen(plan: Plan, watched: [Int]) -> Bool {
     result == any group: Group { group.is_trapped(waits) }
   }
 
-  // Read at different times, buffers that took turns to be jammed could look like a circle.
-  waits = atomic Buffers[..watched] { read_waits(plan, watched) }
+  // Read at different times, buffers that took turns to be jammed could look like a circle. It
+  // locks them all, since naming just the watched ones makes each read search that list.
+  waits = atomic Buffers { read_waits(plan, watched) }
   has_circle(waits)
 }
 
@@ -125,7 +128,7 @@ pub locked port Watch = Rota { report, raise_alarm }
 pub fn Rota.new(watched_count: Size) -> Rota {
   claim not result.is_alarm_raised
 
-  Rota { interval: watched_count * alerts_per_watched_buffer }
+  Rota { interval: alerts_per_look + watched_count * alerts_per_watched_buffer }
 }
 
 pub fn Rota.report(edit self, alert_count: Int) -> Duty {

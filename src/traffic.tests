@@ -68,13 +68,14 @@ test "a run that freezes anywhere ends, with only blocked messages left" (seed: 
 }
 
 test "a crowded circle that can't freeze delivers its whole load without lanes" {
-  // One buffer has room for every message, while the other two keep filling up.
-  plan = Plan(network.parse(samples.triangle.replace("link c a", "link c a 1000")))
-  load = Load { messages_per_route: 60, may_escape: false }
+  // One buffer has room for every message, while the other two keep filling up. The load is
+  // enough for several looks.
+  plan = Plan(network.parse(samples.triangle.replace("link c a", "link c a 2000")))
+  load = Load { messages_per_route: 500, may_escape: false }
   threads = each(1, 3)
   simulate(only: [], () => {
     outcome = run(plan, load, threads)
-    expect outcome.audit == Audit { accepted: 180, delivered: 180, strays: 0 }
+    expect outcome.audit == Audit { accepted: 1500, delivered: 1500, strays: 0 }
     expect outcome.ending(plan, load) == :drained
   })
 }

@@ -52,13 +52,14 @@ trap_ring 3     20000  0
 trap_ring 200   2      0
 trap_ring 5     7      300
 
-# A very long circle, beside a route that shares nothing with it.
-awk -v n=100000 'BEGIN {
+# A very long circle, beside a route that shares nothing with it. This takes about 2 s, so a look
+# whose time grew with the square of the circle would miss the limit.
+awk -v n=400000 'BEGIN {
   for (i = 0; i < n; i++) print "link", i, (i + 1) % n
   for (i = 0; i < n; i++) print "route", i, (i + 1) % n, (i + 2) % n
   print "link x y"; print "route x y"
 }' > network
-expect_gridlock "a long ring" 20 100000
+expect_gridlock "a long ring" 20 400000
 
 # A circle that's crowded but can't freeze, since one of its buffers has room for every message.
 printf 'link a b\nlink b c\nlink c a 1000000\nroute a b c\nroute b c a\nroute c a b\n' > network
