@@ -19,7 +19,12 @@ None.
 8. A run without lanes that freezes anywhere ends and says so, however many messages are left to
    send.
 9. A run is only cut short by a real gridlock. One that's just slow or crowded sends its whole load.
-10. No carriage return can hide a link or a route from the check.
+10. No carriage return can hide a link, a route or a tree line from the check.
+11. Following the printed plan alone, from any point where a message can escape, reaches its
+    destination by just the lanes that `run` would use.
+12. Adding the printed tree lines to the end of a file that has none changes neither its `check`
+    report nor its plan.
+13. No tree that's accepted lets a run with lanes freeze, or adds a lane that no message could use.
 
 ## Other rules that a user would notice
 
@@ -29,8 +34,9 @@ None.
 - A route is a whole path, from source to destination.
 - A file has no end marker. If a generator dies partway, the routes that it did write are checked,
   and may be called free of cycles. Only the count of routes shows it.
-- A detour has no limit beyond the one that README.md gives, since the tree is only chosen to be
-  shallow. On a ladder of 256 nodes, a route's one hop can become 129.
+- A detour has no limit beyond the one that README.md gives, since a file may give any tree, and the
+  tool's own is only chosen to be shallow. On a ladder of 256 nodes, that one turns a route's one
+  hop into 129.
 - Each node gets a thread by default, up to 256, however few cores there are. A run that's out of
   file descriptors stops as README.md describes, and doesn't fall back on fewer threads.
 - A name is any word without `#` or control characters, and its case matters.
@@ -41,8 +47,17 @@ None.
   itself, and a capacity is from 1 to 4,294,967,295.
 - A route may repeat another route, visit a node twice or end at its source. It can't pass through
   its destination, where the message would be delivered.
-- A file with no routes is refused. The network needn't be connected, and separate groups of
-  dangerous routes get separate trees.
+- A file with no routes is refused. The network needn't be connected. Without tree lines, separate
+  groups of dangerous routes get separate trees.
+- A tree line may come before or after the routes, and name its link's ends in either order. One
+  that's repeated is refused, since its child already has a parent.
+- A bad tree line is refused even if no route is dangerous. A route that the trees don't serve is
+  only refused if the file has no other fault, even on a later line.
+- A dangerous route's source needn't be in a tree, unless the route comes back through it. A node
+  that no tree line mentions is in no tree.
+- A tree that has no lane is left out of the report's count and of the plan, and takes no numbers.
+- The plan orders roots and children by where a link line first mentions each node, and not by the
+  link to its parent or by the tree lines.
 - A message is accepted when it enters its route's first buffer. Until then it holds no slot, and
   isn't offered an escape. A destination always takes what arrives.
 - Messages may arrive out of order, since one that escapes can pass or fall behind the rest.
