@@ -12,7 +12,8 @@ pub type Direction = up | down
 pub data Lane { from: Node, to: Node, direction: Direction }
 
 // Nodes are numbered in preorder, so that a node's subtree has the numbers `number..end`. This
-// takes the place of a routing table for each pair of nodes.
+// takes the place of a routing table for each pair of nodes. Roots, and each node's children, are
+// taken in ascending order, so the numbers depend on the trees and not on how they were found.
 data Place {
   parent: Node? = none,
   children: List<Node> = [],
@@ -258,9 +259,9 @@ spec fn are_over_links(visits: [Visit], links: Graph) -> Bool {
   }
 }
 
-spec fn has_linked_parents(places: [Place], links: Graph) -> Bool {
-  every node, place in places {
-    if place.parent is some(parent) {
+spec fn has_linked_parents(parents: [Node?], links: Graph) -> Bool {
+  every node, above in parents {
+    if above is some(parent) {
       node <= u32.max_value() and links.has_edge(parent, u32(node))
     }
   }
@@ -316,37 +317,44 @@ fn leap_from_child(places: [Place], parent: Node) -> Node {
   if is_even { second } else { parent }
 }
 
-// Adds the tree that a search found, and numbers its nodes as it adds them to `preorder`.
-fn plant(edit places: [Place], visits: [Visit], edit preorder: List<Node>) {
-  claim places.size == (old places).size
-  claim every node, place in places {
-    place.parent == (old places)[node].parent
-      or any visit in visits { visit.node == node and visit.parent == place.parent }
+// Makes the trees that hang from these roots, given each node's parent. Other trees are left out.
+fn Forest.grow(parents: [Node?], take roots: List<Node>) -> Forest {
+  claim result.node_count() == parents.size
+  claim every lane: Lane {
+    if result.has_edge(lane) { parents[lane.lower()] == lane.upper() }
   }
 
-  for visit in visits {
-    places[visit.node].parent = visit.parent
-    places[visit.node].root = visits[0].node
-    places[visit.node].depth = u32(visit.distance)
-    places[visit.node].leap = visit.node
-    if visit.parent is some(parent) {
-      places[visit.node].leap = leap_from_child(places, parent)
-      places[parent].children.push(visit.node)
-    }
+  var children = List.filled(parents.size, List<Node>())
+  for node, above in parents {
+    if above is some(parent) { children[parent].push(Node(node)) }
   }
 
-  var stack: List<Node> = [visits[0].node]
+  roots.sort()
+  var places = List.filled(parents.size, Place {}), preorder = List<Node>()
+  var stack = roots.reversed()
   while stack.pop() is some(node) {
-    places[node].number = u32(preorder.size)
+    number = u32(preorder.size)
     preorder.push(node)
-    places[node].end = u32(preorder.size)
-    for child in reverse places[node].children { stack.push(child) }
+    for child in reverse children[node] { stack.push(child) }
+
+    var place = Place { root: node, leap: node, number, end: number + 1 }
+    place.children = replace(edit children[node], [])
+    if parents[node] is some(parent) {
+      place.parent = parent
+      place.root = places[parent].root
+      place.depth = places[parent].depth + 1
+      place.leap = leap_from_child(places, parent)
+    }
+
+    places[node] = place
   }
 
-  for visit in reverse visits {
-    parent = visit.parent else continue
-    places[parent].end = max(places[parent].end, places[visit.node].end)
+  for node in reverse preorder {
+    parent = parents[node] else continue
+    places[parent].end = max(places[parent].end, places[node].end)
   }
+
+  Forest { places, preorder, roots }
 }
 
 // Makes a tree for each group of nodes that these two-way links connect.
@@ -362,17 +370,19 @@ pub fn Forest.spanning(node_count: Size, links: [(Int, Int)]) -> Forest {
     panic("a graph holds at most 2^30 nodes and links")
   }
 
-  var places = List.filled(node_count, Place {}), is_seen = List.filled(node_count, false)
-  var roots = List<Node>(), preorder = List<Node>()
+  var parents = List<Node?>.filled(node_count, none), roots = List<Node>()
+  var is_seen = List.filled(node_count, false), is_spanned = List.filled(node_count, false)
   for node in 0..node_count {
-    invariant places.size == node_count and has_linked_parents(places, both_ways)
+    invariant parents.size == node_count and has_linked_parents(parents, both_ways)
 
-    is_planted = places[node].end > 0
-    if is_planted or both_ways.successors(node).is_empty() { continue }
+    if is_spanned[node] or both_ways.successors(node).is_empty() { continue }
     visits = search_from_middle(both_ways, Node(node), edit is_seen)
     roots.push(visits[0].node)
-    plant(edit places, visits, edit preorder)
+    for visit in visits {
+      parents[visit.node] = visit.parent
+      is_spanned[visit.node] = true
+    }
   }
 
-  Forest { places, preorder, roots }
+  Forest.grow(parents, roots)
 }

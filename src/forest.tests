@@ -21,6 +21,12 @@ test "separate groups get a tree each, and a node with no link gets none" {
   expect Forest.spanning(3, []).roots.is_empty()
 }
 
+test "roots and children are numbered in ascending order, whatever the order of the links" {
+  forest = Forest.spanning(7, [(6, 5), (6, 0), (6, 4), (2, 3), (2, 1)])
+  expect forest.roots == [2, 6]
+  expect forest.preorder == [2, 1, 3, 6, 0, 4, 5]
+}
+
 type FewNodes = Int where 0 <= it < 9
 
 test "connected nodes have a path over the links, up and then down" (
