@@ -1,5 +1,7 @@
-// A network as its file describes it: nodes, the links between them, and the routes that messages
-// follow. Each node is one forwarding thread of the program that's being prototyped.
+// A network as its file describes it: nodes, the links between them, the routes that messages
+// follow, and any escape trees. Each node is one forwarding thread of the program that's being
+// prototyped.
+import graph { UnionFind }
 
 // A position in `Network.names`.
 pub type Node = u32
@@ -19,9 +21,14 @@ pub type Network {
   pub readonly names: List<Text> = [],
   pub readonly channels: List<Channel> = [],
   pub readonly routes: List<Route> = [],
+  pub readonly parents: List<Node?> = [],  // What each node hangs below, if a tree line says so.
 }
   claim every channel in @channels { channel.from < @names.size and channel.to < @names.size }
   claim every route in @routes { is_path(@channels, route) }
+  claim @parents.size == @names.size
+  claim every child, above in @parents {
+    if above is some(parent) { @are_linked(parent, child) }
+  }
 
 // Each hop starts where the one before it ended, and only the last one reaches the destination.
 pub spec fn is_path(channels: [Channel], route: Route) -> Bool {
@@ -55,6 +62,7 @@ type Builder {
   network: Network = Network {},
   nodes: Map<Text, Node> = Map(),
   channels: Map<(Node, Node), ChannelId> = Map(),
+  trees: UnionFind = UnionFind.new(),  // Which nodes the tree lines have joined so far.
 }
   claim every _, node in @nodes { node < @network.names.size }
   claim every (from, to), id in @channels {
@@ -69,6 +77,7 @@ fn Builder.find_or_add_node(edit self, name: Str, line: Int) -> Node {
 
   node = Node(@network.names.size)
   @network.names.push(name)
+  @network.parents.push(none)
   @nodes[name] = node
   node
 }
@@ -125,6 +134,25 @@ fn Builder.add_route(edit self, stops: [Str], line: Int) {
   @network.routes.push(Route { hops, destination, line })
 }
 
+fn Builder.add_tree_edge(edit self, upper: Str, lower: Str, line: Int) {
+  parent = @linked_node(upper, line)
+  child = @linked_node(lower, line)
+  if not @channels.has((parent, child)) {
+    fail invalid(line, "no link above this line joins {upper} and {lower}")
+  }
+
+  if @network.parents[child] is some(earlier) {
+    fail invalid(line, "{lower} already has a parent, {@network.names[earlier]}")
+  }
+
+  // The child is the top of its tree, so a parent in the same tree is below it.
+  if not @trees.union(parent, child) {
+    fail invalid(line, "{upper} is already below {lower}, so this closes a loop of tree lines")
+  }
+
+  @network.parents[child] = parent
+}
+
 // Whether an editor that also ends lines at carriage returns would show text on a later line.
 spec fn has_hidden_line(line: [u8]) -> Bool {
   any at in 0..line.size {
@@ -135,8 +163,10 @@ spec fn has_hidden_line(line: [u8]) -> Bool {
 // All that may follow a carriage return on its line.
 const line_padding = ascii_set(" \t\r")
 
+const line_forms: Str = "`link NODE NODE [CAPACITY]`, `route NODE NODE...` or `tree PARENT CHILD`"
+
 pub fn parse(input: [u8]) -> Network {
-  // No carriage return hides a link or a route.
+  // No carriage return hides a link, a route or a tree line.
   claim if succeeds {
     every line in input.split('\n').remaining() { not has_hidden_line(line) }
   }
@@ -155,7 +185,8 @@ pub fn parse(input: [u8]) -> Network {
       ["link", first, second] => builder.add_link(first, second, "1", line)
       ["link", first, second, slots] => builder.add_link(first, second, slots, line)
       ["route", _, _, ..] => builder.add_route(words[1..], line)
-      else => fail invalid(line, "expected `link NODE NODE [CAPACITY]` or `route NODE NODE...`")
+      ["tree", parent, child] => builder.add_tree_edge(parent, child, line)
+      else => fail invalid(line, "expected {line_forms}")
     }
   }
 

@@ -48,8 +48,56 @@ test "a capacity out of range is refused" {
 }
 
 test "a line of any other shape is refused" {
-  expect refusal(each("link a", "link a c 1 1", "route a", "node a"))
-    == "line 3: expected `link NODE NODE [CAPACITY]` or `route NODE NODE...`"
+  expect refusal(each("link a", "link a c 1 1", "route a", "node a", "tree a", "tree a b c"))
+    == "line 3: expected `link NODE NODE [CAPACITY]`, `route NODE NODE...` or `tree PARENT CHILD`"
+}
+
+test "a tree line hangs either end of a link below the other" {
+  network = parse("link a b\nlink b c\ntree b a # up\nlink c d\nroute a b\ntree b c")
+  expect network.parents == [some(1), none, some(1), none]
+}
+
+test "the first bad tree line is refused, ahead of any later fault" {
+  (lines, problem) = each(
+    ("tree a d\nlink a d", "line 3: no link above this line mentions d"),
+    ("tree a c\nlink a c", "line 3: no link above this line joins a and c"),
+    ("tree a a", "line 3: no link above this line joins a and a"),
+    ("tree a b\ntree c b", "line 4: b already has a parent, a"),
+    ("tree a b\ntree a b", "line 4: b already has a parent, a"),
+    ("tree a b\ntree b a", "line 4: b is already below a, so this closes a loop of tree lines"),
+    (
+      "link c a\ntree b c\ntree a b\ntree c a",
+      "line 6: c is already below a, so this closes a loop of tree lines",
+    ),
+  )
+  expect refusal("{lines}\n{each("", "route a b", "nonsense")}") == problem
+}
+
+type FewNodes = Int where 0 <= it < 6
+
+test "tree lines are refused just where a plain climb finds a second parent or a loop" (
+  edges: List<(FewNodes, FewNodes)>,
+) {
+  var file = ""
+  for a in 0..6 {
+    for b in a + 1..6 { file.add("link {a} {b}\n") }
+  }
+
+  file.add("route 0 1\n")
+  var parents = List<Node?>.filled(6, none)
+  for (parent, child) in edges {
+    var top = Node(parent)
+    while parents[top] is some(above) { top = above }
+    longer = "{file}tree {parent} {child}\n"
+    if parents[child] is none and top != child {
+      parents[child] = Node(parent)
+      file = longer
+    } else {
+      expect parse(longer) fails Invalid { .. }
+    }
+  }
+
+  expect parse(file).parents == parents
 }
 
 type Content = link | route | nothing
