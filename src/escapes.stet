@@ -1,11 +1,12 @@
 // Chooses which escape lanes to add, and measures the detours that they make.
 //
-// Three things keep the added space small. The trees span only the links over which dangerous
-// routes are forwarded, a lane is added only if some message could use it, and each has one slot.
+// Three things keep the added space small. Unless the file gives its own, the trees span only the
+// links over which dangerous routes are forwarded. A lane is added only if some message could use
+// it, and each has one slot.
 part proofs/escapes
 
 import ./forest { Direction, Forest, Lane }
-import ./network { Capacity, Network, Node, Route }
+import ./network { Capacity, Network, Node, Route, invalid }
 
 pub const lane_capacity: Capacity = 1
 
@@ -216,25 +217,64 @@ fn dangerous_links(network: Network, is_dangerous: [Bool]) -> List<(Int, Int)> {
   links
 }
 
+// Refuses a dangerous route if a message that escaped from it couldn't reach its destination.
+fn check_route(network: Network, route: Route, forest: Forest) {
+  for hop in route.hops[1..] {
+    at = network.channels[hop].from
+    if forest.are_joined(at, route.destination) { continue }
+    fail invalid(
+      route.line,
+      "{network.names[at]} forwards this dangerous route, "
+        + "but isn't in the same tree as its destination, {network.names[route.destination]}",
+    )
+  }
+}
+
+// The trees that will have lanes: those of the file if it has any, and otherwise the tool's own.
+fn choose_trees(network: Network, is_dangerous: [Bool]) -> Forest {
+  if not network.has_trees() {
+    return Forest.spanning(network.names.size, dangerous_links(network, is_dangerous))
+  }
+
+  // Every lane leads toward a dangerous route's destination, and each of those needs a lane.
+  var destinations = List<Node>()
+  for id, route in network.routes {
+    if is_dangerous[id] { destinations.push(route.destination) }
+  }
+
+  forest = Forest.holding(network.parents, destinations)
+  for id, route in network.routes {
+    if is_dangerous[id] { check_route(network, route, forest) }
+  }
+
+  forest
+}
+
 pub fn Escapes.new(network: Network, is_dangerous: [Bool]) -> Escapes {
   require is_dangerous.size == network.routes.size
 
   // Every lane that a dangerous route could use is added, and no other.
-  claim every id, route in network.routes {
-    if is_dangerous[id] { result.serves_route(network, route) }
+  claim if succeeds {
+    every id, route in network.routes {
+      if is_dangerous[id] { result.serves_route(network, route) }
+    }
   }
 
-  claim every lane in result.lanes { is_needed(result.forest, lane, network, is_dangerous) }
+  claim if succeeds {
+    every lane in result.lanes { is_needed(result.forest, lane, network, is_dangerous) }
+  }
 
   // A network with no dangerous route gets no lanes.
-  claim if not is_dangerous.has(true) { result.lanes.is_empty() }
+  claim if not is_dangerous.has(true) { succeeds and result.lanes.is_empty() }
 
-  claim result.forest.node_count() == network.names.size
-  claim every lane in result.lanes { network.are_linked(lane.from, lane.to) }
+  claim if succeeds { result.forest.node_count() == network.names.size }
+  claim if succeeds {
+    every lane in result.lanes { network.are_linked(lane.from, lane.to) }
+  }
 
   node_count = network.names.size
   var escapes = Escapes {
-    forest: Forest.spanning(node_count, dangerous_links(network, is_dangerous)),
+    forest: choose_trees(network, is_dangerous),
     positions: List<Size?>.filled(2 * node_count, none),
   }
 

@@ -21,6 +21,13 @@ test "routes that only feed a cycle, or leave it, add no lanes" {
   expect lane_names(samples.triangle + spurs) == lane_names(samples.triangle)
 }
 
+test "the file's trees get only the lanes that a message could use" {
+  spurs = "link x a\nlink b y\nroute x a b c\nroute b y\n"
+  expect lane_names(samples.triangle + spurs + "tree y b\ntree b a\ntree b c\n")
+    == ["a->b", "b->a", "b->c", "c->b"]
+  expect lane_names(samples.triangle.replace("route c a b", "tree c a")).is_empty()
+}
+
 test "the worst detour in a ring goes all the way back round" {
   detours = escapes_for(network.parse(samples.ring(9, 2))).detours
   expect (detours.point_count, detours.longer_count, detours.most_extra_hops) == (9, 1, 7)

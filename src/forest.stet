@@ -386,3 +386,20 @@ pub fn Forest.spanning(node_count: Size, links: [(Int, Int)]) -> Forest {
 
   Forest.grow(parents, roots)
 }
+
+// Takes the trees that hold any of these nodes, whole and as they're given, and no others.
+pub fn Forest.holding(parents: [Node?], nodes: [Node]) -> Forest {
+  var roots = List<Node>(), is_climbed = List.filled(parents.size, false)
+  for node in nodes {
+    var at = node
+    while not is_climbed[at] {
+      is_climbed[at] = true
+      match parents[at] {
+        some(parent) => at = parent
+        none => roots.push(at)
+      }
+    }
+  }
+
+  Forest.grow(parents, roots)
+}

@@ -22,7 +22,8 @@ claim never uses Watch.raise_alarm except [Lookout.reports_gridlock]
 const default_message_total = 100_000
 
 // Checks a network of forwarding threads for circular buffer waits. FILE, or - for standard input,
-// has lines of the form `link NODE NODE [CAPACITY]` and `route NODE NODE...`.
+// has lines of the form `link NODE NODE [CAPACITY]` and `route NODE NODE...`. To choose the escape
+// trees yourself, add a line `tree PARENT CHILD` for each of their edges.
 data Options {
   all: Bool,  // don't shorten long lists
   command: Command,
@@ -125,9 +126,9 @@ fn main() -> u8 {
     return complain(bad_input_code, "{e}")
   }
 
-  given = network.parse(input) catch e { return complain(bad_input_code, e.message) }
+  plan = Plan(network.parse(input)) catch e { return complain(bad_input_code, e.message) }
 
-  verdict = perform(Plan(given), options) catch e {
+  verdict = perform(plan, options) catch e {
     return complain(lost_output_code, "the report is incomplete: {e}")
   }
 

@@ -46,6 +46,8 @@ pub spec fn Network.are_linked(self, a: Int, b: Int) -> Bool {
   }
 }
 
+pub fn Network.has_trees(self) -> Bool { @parents.any(parent => parent is not none) }
+
 pub fn Network.slot_count(self) -> Int { @channels.sum(channel => Int(channel.capacity)) }
 
 pub fn Network.hop_name(self, from: Node, to: Node) -> Text { "{@names[from]}->{@names[to]}" }
@@ -56,7 +58,7 @@ pub fn Network.channel_name(self, id: ChannelId) -> Text {
 
 pub data Invalid { message: Text }
 
-fn invalid(line: Int, problem: Str) -> Invalid { Invalid { message: "line {line}: {problem}" } }
+pub fn invalid(line: Int, problem: Str) -> Invalid { Invalid { message: "line {line}: {problem}" } }
 
 type Builder {
   network: Network = Network {},

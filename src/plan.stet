@@ -47,11 +47,12 @@ pub type Plan {
   claim if not @is_dangerous.has(true) { @escapes.lanes.is_empty() }
   claim @escapes.forest.node_count() == @network.names.size
 
+// Fails if the file's own trees leave a dangerous route without a way to its destination.
 pub fn Plan.new(take network: Network) -> Plan {
-  claim result.network == network
+  claim if succeeds { result.network == network }
 
   // Routes that are already free of cycles get no extra lanes.
-  claim if not cycles.has_cycle(network) { result.escapes.lanes.is_empty() }
+  claim if not cycles.has_cycle(network) { succeeds and result.escapes.lanes.is_empty() }
 
   graph = Dependencies(network)
   is_dangerous = network.routes.map(route => graph.is_dangerous(route))
