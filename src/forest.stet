@@ -25,8 +25,11 @@ data Place {
 }
 
 // Building the trees isn't proved, so the `where` checks all that the proofs rely on.
-pub type Forest { places: List<Place>, preorder: List<Node>, pub readonly roots: List<Node> }
-  where every node in 0..places.size { is_in_preorder(places, preorder, node) }
+pub type Forest {
+  places: List<Place>,
+  pub readonly preorder: List<Node>,
+  pub readonly roots: List<Node>,
+} where every node in 0..places.size { is_in_preorder(places, preorder, node) }
   claim every node in 0..@places.size { is_placed(@places, @preorder, node) }
 
 fn is_in_preorder(places: [Place], preorder: [Node], node: Size) -> Bool {
@@ -60,6 +63,12 @@ fn is_in_preorder(places: [Place], preorder: [Node], node: Size) -> Bool {
 
   next_number == place.end
 }
+
+pub fn Forest.parent(self, node: Node) -> Node? { @places[node].parent }
+
+pub fn Forest.number(self, node: Node) -> Int { @places[node].number }
+
+pub fn Forest.last_number_below(self, top: Node) -> Int { Int(@places[top].end) - 1 }
 
 pub fn Forest.is_below(self, node: Node, top: Node) -> Bool {
   node < @places.size

@@ -1,6 +1,7 @@
 import cli
 import io
 import system
+import ./blueprint
 import ./cycles
 import ./forwarder { Buffers, Forwarder, Load }
 import ./ledger { Ledger }
@@ -30,8 +31,9 @@ data Options {
 }
 
 type Command =
-  | check(file: cli.FileOrDash)     // show dependencies, cycles, escape lanes and detours
+  | check(file: cli.FileOrDash)  // show dependencies, cycles, escape lanes and detours
   | run(file: cli.FileOrDash, Run)  // check, and then drive real threads with test traffic
+  | plan(file: cli.FileOrDash)  // print the trees, node numbers, lanes and routes that may escape
 
 data Run {
   messages: MessageCount?,  // how many each route sends (default: 100,000 shared among the routes)
@@ -46,6 +48,7 @@ Run is cli.Cli
 
 table Verdict  | exit_code: u8 {
   safe         | 0
+  planned      | 0
   dangerous    | 1
   audit_failed | 4
 }
@@ -109,6 +112,10 @@ fn perform(plan: Plan, options: Options) -> Verdict {
   match options.command {
     :check(_) => check(plan, detail)
     :run(_, run_options) => run(plan, run_options, detail)
+    :plan(_) => {
+      io.write_stdout(blueprint.text(plan))
+      :planned
+    }
   }
 }
 
@@ -119,7 +126,7 @@ fn complain(exit_code: u8, message: Str) -> u8 {
 fn main() -> u8 {
   options = cli.read<Options>("gridlock") catch e { return cli.report(e) }
   file = match options.command {
-    :check(named) | :run(named, _) => named
+    :check(named) | :run(named, _) | :plan(named) => named
   }
 
   input = io.reader_or_stdin(file.path()).read_all() catch e {

@@ -86,4 +86,7 @@ if [ -w /dev/full ]; then
   code=0
   "$PROGRAM" check mesh > /dev/full 2> err || code=$?
   [ "$code" = 3 ] || { echo "lost output: exit code $code, not 3"; exit 1; }
+  code=0
+  "$PROGRAM" plan torus > /dev/full 2> err || code=$?
+  [ "$code" = 3 ] || { echo "lost plan: exit code $code, not 3"; exit 1; }
 fi
