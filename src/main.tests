@@ -1,6 +1,6 @@
 // These tests run the real main on a simulated machine.
 import server/scenarios { CommandResult, run_command, write_file }
-import ./samples
+import ./samples { stranded }
 
 const chain: Str = "link a b\nlink b c 2 # wide\nroute a b c\nroute c b\n"
 
@@ -216,11 +216,6 @@ test "run escapes through a node that's on no route, if the file's tree does" wi
     drained = run_command("run - --messages 20", input: samples.triangle + hub)
     expect drained.exit_code == 0 and drained.stdout.contains("h->a (escape)")
   })
-}
-
-fn stranded(line: Int, node: Str, destination: Str) -> Text {
-  "line {line}: {node} forwards this dangerous route, "
-    + "but isn't in the same tree as its destination, {destination}"
 }
 
 test "every command refuses a bad tree line, or trees that strand a message" with scenarios {

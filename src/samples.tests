@@ -52,6 +52,36 @@ pub fn random_network(seed: u32, max_nodes: Int) -> Network {
   network.parse(random_file(seed, max_nodes))
 }
 
+// Adds to such a network a few nodes and links that no route takes, and then tree lines in a random
+// order. The trees span all that's connected, but for edges that are cut with a `cut_chance`.
+pub fn random_file_with_trees(seed: u32, max_nodes: Int, cut_chance: F64 = 0.0) -> Text {
+  var rng = random.new(~seed), text = random_file(seed, max_nodes)
+  for name in network.parse(text).names {
+    if rng.chance(0.4) { text.add("link spare{rng.below(3)} {name}\n") }
+  }
+
+  // Each node that's reached hangs below the one that it was reached from.
+  sample = network.parse(text)
+  var channels = copy sample.channels, is_reached = sample.names.map(_ => false)
+  var lines: List<Text> = []
+  loop {
+    rng.shuffle(edit channels)
+    edge = channels.first_where(each => is_reached[each.from] and not is_reached[each.to]) else {
+      root = channels.first_where(each => not is_reached[each.from])?.from else break
+      is_reached[root] = true
+      continue
+    }
+
+    is_reached[edge.to] = true
+    if lines.is_empty() or not rng.chance(cut_chance) {
+      lines.push("tree {sample.names[edge.from]} {sample.names[edge.to]}\n")
+    }
+  }
+
+  rng.shuffle(edit lines)
+  text + lines.join("")
+}
+
 // Makes a circle that's sure to freeze under endless traffic, since a route goes round it so often
 // that it fills before any message leaves. That route may have a long way to come, and the circle
 // may pass through n0. Two more routes share its nodes, and are never blocked by it.
@@ -73,6 +103,12 @@ pub fn random_trap(seed: u32) -> Text {
     + "route {approach.join(" ")} {lap.repeat(1000)}exit\n"
     + "route {circle[0]} exit\n"
     + "route {circle[2]} {circle[1]} {circle[0]} exit\n"
+}
+
+// The refusal of a route that the file's trees don't serve.
+pub fn stranded(line: Int, node: Str, destination: Str) -> Text {
+  "line {line}: {node} forwards this dangerous route, "
+    + "but isn't in the same tree as its destination, {destination}"
 }
 
 // A plain version of the dependency graph: whether a route takes these two channels in a row.
