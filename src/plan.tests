@@ -57,6 +57,8 @@ test "small cyclic networks can freeze without their lanes, and in no way with t
     samples.ring(4, 2),
     samples.triangle + "link x a 2\nroute x a b\n",
     "link a b\nlink b c\nroute a b a b c",
+    samples.triangle + "tree a b\ntree b c\n",
+    samples.triangle + "link h a\nlink h b\ntree h a\ntree h b\ntree b c\n",
   )
   expect can_freeze(text, may_escape: false) and not can_freeze(text, may_escape: true)
 }
@@ -92,7 +94,8 @@ fn forced_waits(plan: Plan, route: Size) -> List<(Int, Int)> {
 }
 
 test "every choice leads to the destination, and waits with no escape make no cycle" (seed: u32) {
-  plan = Plan(samples.random_network(seed, 16))
+  file = each(samples.random_file(seed, 16), samples.random_file_with_trees(seed, 16))
+  plan = Plan(network.parse(file))
   var waits = List<(Int, Int)>()
   for route in 0..plan.network.routes.size { waits.append(forced_waits(plan, route)) }
 

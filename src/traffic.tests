@@ -17,6 +17,11 @@ test "any network delivers everything once, on any number of threads" (seed: u32
   expect_clean_run(Plan(samples.random_network(seed, 10)), 5, 1 + Int(threads) % 10)
 }
 
+test "so does one with any trees that are accepted" (seed: u32, threads: u8) {
+  plan = Plan(network.parse(samples.random_file_with_trees(seed, 10)))
+  expect_clean_run(plan, 5, 1 + Int(threads) % 10)
+}
+
 test "everything is delivered once, however the threads interleave" {
   plan = Plan(network.parse(samples.ring(4, 3) + "link x n0 2\nroute x n0 n1\n"))
   threads = each(2, 5)
