@@ -82,6 +82,15 @@ spec fn is_escape_point(
   }
 }
 
+// Whether each edge is a tree line with the same parent and child, if the file has any such lines.
+pub spec fn keeps_to_tree_lines(forest: Forest, network: Network) -> Bool {
+  network.parents.all(parent => parent is none) or every lane: Lane {
+    if forest.has_edge(lane) {
+      network.parents.get(lane.lower()) == some(some(lane.upper()))
+    }
+  }
+}
+
 // A tree's edge is named by its lower node, so keys are less than twice the number of nodes.
 fn key(lane: Lane) -> Int {
   match lane.direction {
@@ -266,6 +275,10 @@ pub fn Escapes.new(network: Network, is_dangerous: [Bool]) -> Escapes {
 
   // A network with no dangerous route gets no lanes.
   claim if not is_dangerous.has(true) { succeeds and result.lanes.is_empty() }
+
+  // Only the file's own trees can be refused, and they're never extended.
+  claim if not network.has_trees() { succeeds }
+  claim if succeeds { keeps_to_tree_lines(result.forest, network) }
 
   claim if succeeds { result.forest.node_count() == network.names.size }
   claim if succeeds {

@@ -47,9 +47,15 @@ pub type Plan {
   claim if not @is_dangerous.has(true) { @escapes.lanes.is_empty() }
   claim @escapes.forest.node_count() == @network.names.size
 
+  // If the file has tree lines, no tree has an edge that isn't one of them.
+  claim escapes.keeps_to_tree_lines(@escapes.forest, @network)
+
 // Fails if the file's own trees leave a dangerous route without a way to its destination.
 pub fn Plan.new(take network: Network) -> Plan {
   claim if succeeds { result.network == network }
+
+  // A file without tree lines is never refused.
+  claim if not network.has_trees() { succeeds }
 
   // Routes that are already free of cycles get no extra lanes.
   claim if not cycles.has_cycle(network) { succeeds and result.escapes.lanes.is_empty() }
