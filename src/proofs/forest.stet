@@ -149,6 +149,18 @@ pub proof fn has_next_lane(forest: Forest, at: Node, destination: Node) {
   claim forest.next_lane(at, destination) returns _
 }
 
+// A node has one lane up, and no destination is below two of its children.
+pub proof fn lanes_do_not_overlap(forest: Forest, a: Lane, b: Lane, destination: Node) {
+  require forest.has_edge(a), forest.has_edge(b), a.from == b.from, a.direction == b.direction
+  require forest.may_carry(a, destination), forest.may_carry(b, destination)
+  claim a == b
+
+  if a.direction is :down {
+    if is_within(forest.places, a.to, b.to) { subtrees_nest(forest, a.to, b.to) }
+    if is_within(forest.places, b.to, a.to) { subtrees_nest(forest, b.to, a.to) }
+  }
+}
+
 // No path has as many lanes as there are nodes.
 pub proof fn paths_are_short(forest: Forest, start: Node, end: Node) {
   require forest.are_joined(start, end)
