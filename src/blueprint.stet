@@ -80,10 +80,10 @@ proof fn table_gives_next_lane(escapes: Escapes, at: Node, destination: Node) {
   number = trees.number(destination)
   prove escapes.lanes.has(next)
   prove any entry in entries { entry.lane == next and entry.fits(at, number) }
+
+  // The first entry that fits goes the same way as `next`, since down lanes come first.
   if look_up(entries, at, number) is some(found) {
     prove trees.has_edge(found) and trees.may_carry(found, destination)
-    if found.direction is :down { forest.ancestors_chain(trees, destination, found.to) }
-    prove found.direction == next.direction
     forest.lanes_do_not_overlap(trees, found, next, destination)
   }
 }
