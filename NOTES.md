@@ -55,9 +55,7 @@ None.
   only refused if the file has no other fault, even on a later line.
 - A dangerous route's source needn't be in a tree, unless the route comes back through it. A node
   that no tree line mentions is in no tree.
-- A tree that has no lane is left out of the report's count and of the plan, and takes no numbers.
-- The plan orders roots and children by where a link line first mentions each node, and not by the
-  link to its parent or by the tree lines.
+- The report counts only the trees that have a lane.
 - A message is accepted when it enters its route's first buffer. Until then it holds no slot, and
   isn't offered an escape. A destination always takes what arrives.
 - Messages may arrive out of order, since one that escapes can pass or fall behind the rest.

@@ -7,6 +7,7 @@ runs the result under heavy traffic.
     tmp/gridlock check examples/ring.net              # dependencies, cycles, lanes and detours
     tmp/gridlock run examples/ring.net --no-escape    # watch it freeze
     tmp/gridlock run examples/ring.net                # watch it drain, and see each buffer's use
+    tmp/gridlock plan examples/ring.net               # what each thread needs to build the fix
     awk -v side=8 -v wrap=1 -f examples/grid.awk | tmp/gridlock run -    # a torus of 64 threads
 
 ## Describing a network
@@ -45,21 +46,79 @@ so 256 threads need a hard limit (`ulimit -Hn`) of about 600.
 
 | Exit code | Meaning |
 |-|-|
-| 0 | `check` found no cycle, or `run` delivered everything. |
+| 0 | `check` found no cycle, `run` delivered everything, or `plan` printed its plan. |
 | 1 | `check` found a cycle, or `run` ended in gridlock. |
 | 2 | The command line or the file is wrong. |
-| 3 | The report couldn't be written. |
+| 3 | The report or the plan couldn't be written. |
 | 4 | A run failed its own audit, which would be a bug in this tool. |
 | 101 | Another of its own checks failed, which would be a bug too. |
 | 102 | It ran out of memory, or of file descriptors. The message says "Memory" for both. |
 
+## Taking the plan away
+
+`plan` prints what each thread needs to escape. For examples/ring.net, that's:
+
+    tree north east
+    tree east south
+    tree north west
+    node north 0
+    node east 1
+    node south 2
+    node west 3
+    lane north east down 1 2
+    lane north west down 3 3
+    lane east south down 2 2
+    lane east north up
+    lane south east up
+    lane west north up
+    escape 8 north south
+    escape 9 east west
+    escape 10 south north
+    escape 11 west east
+
+| Line | Meaning | Order |
+|-|-|-|
+| `tree PARENT CHILD` | An edge of a tree. | By the child's number |
+| `node NAME NUMBER` | A node's number. | By number |
+| `lane FROM TO down FIRST LAST` | A lane to TO and all below it, which are numbered FIRST to LAST. | By FROM's number, then TO's |
+| `lane FROM TO up` | A lane to FROM's parent. | After FROM's down lanes |
+| `escape LINE SOURCE DESTINATION` | The route on that line is dangerous, so its messages may escape. | As in the file |
+
+A message that escapes takes its node's first lane that fits its destination's number, and does so
+at each node until it arrives. An up lane fits any number.
+
+The plan covers each tree that has a lane, whole, and no other, so with no lanes it's empty. Nodes
+are numbered from 0, depth first, each before its children, going on from tree to tree. Roots, and
+each node's children, are taken in the order in which link lines first mention them. Nothing is ever
+shortened.
+
+## Choosing the tree
+
+A line `tree PARENT CHILD` hangs CHILD below PARENT, and a node with children and no parent is a
+root. There may be several trees, in any order, over any links, even those that no route takes. If a
+file has any tree line, its trees are the only ones, and are never extended or changed.
+
+To keep the tool's tree, or to improve it, print it, edit it and check it again:
+
+    tmp/gridlock plan examples/ring.net | grep '^tree ' > tmp/ring.tree
+    cat examples/ring.net tmp/ring.tree | tmp/gridlock check -    # the same report as before
+    $EDITOR tmp/ring.tree                 # change `tree east south` to `tree west south`
+    cat examples/ring.net tmp/ring.tree | tmp/gridlock check -    # other lanes, and another detour
+
+The network's file has to end in a line feed, or `cat` joins its last line to the first tree line.
+
+- A tree line is refused if no link above it joins the two, if CHILD already has a parent, or if it
+  closes a loop of tree lines.
+- Each node that forwards a dangerous route has to be in the same tree as the route's destination.
+  The first route that fails this is refused, even under `--no-escape`.
+
 ## How it works
 
 One buffer *waits on* another if a route takes them in a row. A route is *dangerous* if one of its
-waits is on a cycle. The links over which dangerous routes are forwarded get a spanning tree, rooted
-near their middle. When a message on such a route finds its next buffer full, it also waits for an
-*escape lane*, and takes whichever has room first. From then on it stays in the lanes, which lead up
-the tree until its destination is below it, and then down.
+waits is on a cycle. Unless the file has its own trees, the links over which dangerous routes are
+forwarded get a spanning tree, rooted near their middle. When a message on such a route finds its
+next buffer full, it also waits for an *escape lane*, and takes whichever has room first. From then
+on it stays in the lanes, which lead up the tree until its destination is below it, and then down.
 
 A lane has one slot, and is added only if some message could use it. So n nodes never gain more than
 2(n - 1) slots, however many links and routes they have.
@@ -87,7 +146,8 @@ tool would panic, with exit code 101. That they always pass is only tested.
 
 - The groups of buffers that the graph library finds are exactly those that wait on each other.
 - Each tree's nodes have the right numbers and depths.
-- Each node at which a message can escape is in the same tree as its destination.
+- Each node at which a message can escape is in the same tree as its destination. Where the file's
+  own trees fail this, the file is refused instead.
 
 Every run also ends with an audit, that each accepted message arrived at its destination exactly
 once, or is still in a gridlock that `--no-escape` allowed. For a gridlock it only compares counts.
@@ -100,10 +160,14 @@ once, or is still in a gridlock that `--no-escape` allowed. For a gridlock it on
   Which cycle is shown, and the size of its group, are only tested.
 - Routes that are free of cycles get no lanes.
 
-**Lanes and routing** (src/plan.stet)
+**Lanes and routing** (src/plan.stet), for the tool's trees and for any that are accepted
 - The lanes that are added are exactly those on the trees' paths from the nodes that forward a
   dangerous route to its destination. They follow the network's links, and add at most 2(n - 1)
-  slots. Which links the trees take, and where they're rooted, are only tested.
+  slots. Which links the tool's own trees take, and where they're rooted, are only tested.
+- If a file has tree lines, each edge of the trees is one of them, with the same parent and child.
+  That a tree is kept whole is only tested.
+- Only a file with both tree lines and a cycle can be refused for a route that the trees don't
+  serve. That no such file is refused without cause is only tested.
 - The routing rule offers a lane wherever it forwards a message on a dangerous route, and never on
   another route. Lanes only wait on other lanes, and never in a circle.
 - Each buffer that it offers exists, has a number of its own, and starts at the node that holds the
@@ -111,6 +175,11 @@ once, or is still in a gridlock that `--no-escape` allowed. For a gridlock it on
 - It delivers a message at its destination and nowhere else. Each lane brings a message nearer, and
   whichever buffers it takes, its journey is less than n hops longer than its route.
 - Under that rule, no set of full buffers can wait only on each other.
+
+**The printed plan** (src/blueprint.stet)
+- The table behind the `lane` lines has every lane, and no other. Wherever the routing rule offers a
+  message a lane, it's the node's first in that table that fits the destination's number. Turning
+  the table into text, and the plan's other lines, are only tested.
 
 **One move** (src/fifo.stet, src/forwarder.stet)
 - A buffer never exceeds its link's capacity, or one slot for a lane. It refuses a message only when
@@ -153,7 +222,12 @@ drains, with no wake-up lost, is only tested. A run that fell short couldn't rep
   look finds each gridlock and raises no false alarm.
 - **Reading the file,** though each route that's accepted is proved to be an unbroken path that ends
   on first reaching its destination, and a file that's accepted is proved to have no text after a
-  carriage return on any line.
+  carriage return on any line. Each parent that's read from a tree line is proved to be linked to
+  its child.
+- **The plan's text.** On random networks and trees it's compared with a plain version, and followed
+  line by line from every point where a message can escape. Adding the printed tree lines to a file
+  that has none is tested to change neither its report nor its plan.
 - **The report,** with its figures for detours and buffer use, and the exit codes.
 - **Size and speed.** The built program runs traffic on up to 100,000 nodes, and checks networks of
-  several shapes with 200,000, in about a second each.
+  several shapes with 200,000, in about a second each. It's as quick to check and plan chosen trees
+  of that size, from a star to a single path.
