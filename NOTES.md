@@ -2,7 +2,10 @@
 
 ## Open questions about the spec
 
-None.
+- What should happen if a dangerous route is forwarded over a marked link, and no unmarked links at
+  all lead round it, as when it's the only link to the route's destination? A lane there would break
+  rule 14, and going without one would break rule 2. For now the file is refused, by every command,
+  as it is when its own trees don't serve a route.
 
 ## Rules that must always hold
 
@@ -19,12 +22,14 @@ None.
 8. A run without lanes that freezes anywhere ends and says so, however many messages are left to
    send.
 9. A run is only cut short by a real gridlock. One that's just slow or crowded sends its whole load.
-10. No carriage return can hide a link, a route or a tree line from the check.
+10. No carriage return can hide a link, a route, a tree line or a mark from the check.
 11. Following the printed plan alone, from any point where a message can escape, reaches its
     destination by just the lanes that `run` would use.
 12. Adding the printed tree lines to the end of a file that has none changes neither its `check`
     report nor its plan.
 13. No tree that's accepted lets a run with lanes freeze, or adds a lane that no message could use.
+14. No lane and no tree edge ever lies on a marked link, in `check`, `run` or `plan`.
+15. Files without marks keep their reports, their plans and their speed.
 
 ## Other rules that a user would notice
 
@@ -48,13 +53,20 @@ None.
 - A route may repeat another route, visit a node twice or end at its source. It can't pass through
   its destination, where the message would be delivered.
 - A file with no routes is refused. The network needn't be connected. Without tree lines, separate
-  groups of dangerous routes get separate trees.
+  groups of dangerous routes get separate trees, unless a way round a marked link joins them.
 - A tree line may come before or after the routes, and name its link's ends in either order. One
   that's repeated is refused, since its child already has a parent.
 - A bad tree line is refused even if no route is dangerous. A route that the trees don't serve is
   only refused if the file has no other fault, even on a later line.
 - A dangerous route's source needn't be in a tree, unless the route comes back through it. A node
   that no tree line mentions is in no tree.
+- A mark comes after its link, but may come before or after the routes, name the link's ends in
+  either order, and be repeated. A bad one is refused even if no route is dangerous.
+- The tool's trees only take other links than those that forward dangerous routes where marks cut
+  those apart. They may then take any unmarked link, even one that's on no route, and may hold a
+  node that gets no lane.
+- A route with no way round a marked link is only refused if the file has no other fault. The
+  refusal names the first such route's line, and not the mark's.
 - The report counts only the trees that have a lane.
 - A message is accepted when it enters its route's first buffer. Until then it holds no slot, and
   isn't offered an escape. A destination always takes what arrives.
