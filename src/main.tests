@@ -356,6 +356,71 @@ test "plan prints nothing if there are no lanes" with scenarios {
   })
 }
 
+test "every command refuses a bad mark, or a tree line on a marked link" with scenarios {
+  command = each("check -", "plan -", "run -", "run - --no-escape")
+  (input, problem) = each<(Text, Str)>(
+    (
+      samples.triangle.replace("link c a", "nolane c a\nlink c a"),
+      "line 3: no link above this line joins c and a",
+    ),
+    (
+      samples.triangle + "tree a b\ntree a c\nnolane c a\n",
+      "line 9: the link between c and a is in a tree, so it can't be marked",
+    ),
+    (
+      "link a b\nlink b c\nlink c a\nnolane a b\nroute a b c\ntree b a\n",
+      "line 6: the link between b and a is marked, so it can't be in a tree",
+    ),
+  )
+  with_tool(() => {
+    expect run_command(command, input: input)
+      == CommandResult { exit_code: 2, stderr: "gridlock: {problem}\n" }
+  })
+}
+
+test "a mark leaves routes that are free of cycles as they are" with scenarios {
+  with_tool(() => {
+    stdout = """
+      Network: 3 nodes, 6 buffers with 6 slots, 2 routes
+
+      Dependencies: 2
+        a->b  waits on  b->c  (route on line 5)
+        b->c  waits on  c->a  (route on line 6)
+
+      Dangerous cycles: none
+
+      Escape lanes: none needed
+
+      Detours: none
+
+      """
+    input = "link a b\nlink b c\nlink c a\nnolane a b\nroute a b c\nroute b c a\n"
+    expect run_command("check -", input: input) == CommandResult { stdout }
+  })
+}
+
+test "a file may have both trees and marks, on different links" with scenarios {
+  with_tool(() => {
+    stdout = """
+      tree a b
+      tree b c
+      node a 0
+      node b 1
+      node c 2
+      lane a b down 1 2
+      lane b c down 2 2
+      lane b a up
+      lane c b up
+      escape 4 a c
+      escape 5 b a
+      escape 6 c b
+
+      """
+    input = samples.triangle + "tree a b\nnolane a c\ntree b c\n"
+    expect run_command("plan -", input: input) == CommandResult { stdout }
+  })
+}
+
 test "the help covers tree lines and the plan" with scenarios {
   with_tool(() => {
     help = run_command("--help").stdout

@@ -1,6 +1,6 @@
 // A network as its file describes it: nodes, the links between them, the routes that messages
-// follow, and any escape trees. Each node is one forwarding thread of the program that's being
-// prototyped.
+// follow, any escape trees, and the links that are marked to get no lanes. Each node is one
+// forwarding thread of the program that's being prototyped.
 import graph { UnionFind }
 
 // A position in `Network.names`.
@@ -22,6 +22,7 @@ pub type Network {
   pub readonly channels: List<Channel> = [],
   pub readonly routes: List<Route> = [],
   pub readonly parents: List<Node?> = [],  // What each node hangs below, if a tree line says so.
+  pub readonly marks: Set<(Node, Node)> = Set(),  // The ends of each `nolane` line, in its order.
 }
   claim every channel in @channels { channel.from < @names.size and channel.to < @names.size }
   claim every route in @routes { is_path(@channels, route) }
@@ -47,6 +48,10 @@ pub spec fn Network.are_linked(self, a: Int, b: Int) -> Bool {
 }
 
 pub fn Network.has_trees(self) -> Bool { @parents.any(parent => parent is not none) }
+
+pub fn Network.is_marked(self, a: Node, b: Node) -> Bool {
+  @marks.has((a, b)) or @marks.has((b, a))
+}
 
 pub fn Network.slot_count(self) -> Int { @channels.sum(channel => Int(channel.capacity)) }
 
@@ -136,11 +141,19 @@ fn Builder.add_route(edit self, stops: [Str], line: Int) {
   @network.routes.push(Route { hops, destination, line })
 }
 
+fn Builder.link_ends(self, first: Str, second: Str, line: Int) -> (Node, Node) {
+  ends = (@linked_node(first, line), @linked_node(second, line))
+  if not @channels.has(ends) {
+    fail invalid(line, "no link above this line joins {first} and {second}")
+  }
+
+  ends
+}
+
 fn Builder.add_tree_edge(edit self, upper: Str, lower: Str, line: Int) {
-  parent = @linked_node(upper, line)
-  child = @linked_node(lower, line)
-  if not @channels.has((parent, child)) {
-    fail invalid(line, "no link above this line joins {upper} and {lower}")
+  (parent, child) = @link_ends(upper, lower, line)
+  if @network.is_marked(parent, child) {
+    fail invalid(line, "the link between {upper} and {lower} is marked, so it can't be in a tree")
   }
 
   if @network.parents[child] is some(earlier) {
@@ -155,6 +168,15 @@ fn Builder.add_tree_edge(edit self, upper: Str, lower: Str, line: Int) {
   @network.parents[child] = parent
 }
 
+fn Builder.add_mark(edit self, first: Str, second: Str, line: Int) {
+  (a, b) = @link_ends(first, second, line)
+  if @network.parents[a] == b or @network.parents[b] == a {
+    fail invalid(line, "the link between {first} and {second} is in a tree, so it can't be marked")
+  }
+
+  @network.marks.add((a, b))
+}
+
 // Whether an editor that also ends lines at carriage returns would show text on a later line.
 spec fn has_hidden_line(line: [u8]) -> Bool {
   any at in 0..line.size {
@@ -165,10 +187,11 @@ spec fn has_hidden_line(line: [u8]) -> Bool {
 // All that may follow a carriage return on its line.
 const line_padding = ascii_set(" \t\r")
 
-const line_forms: Str = "`link NODE NODE [CAPACITY]`, `route NODE NODE...` or `tree PARENT CHILD`"
+const line_forms: Str =
+  "`link NODE NODE [CAPACITY]`, `route NODE NODE...`, `tree PARENT CHILD` or `nolane NODE NODE`"
 
 pub fn parse(input: [u8]) -> Network {
-  // No carriage return hides a link, a route or a tree line.
+  // No carriage return hides a link, a route, a tree line or a mark.
   claim if succeeds {
     every line in input.split('\n').remaining() { not has_hidden_line(line) }
   }
@@ -188,6 +211,7 @@ pub fn parse(input: [u8]) -> Network {
       ["link", first, second, slots] => builder.add_link(first, second, slots, line)
       ["route", _, _, ..] => builder.add_route(words[1..], line)
       ["tree", parent, child] => builder.add_tree_edge(parent, child, line)
+      ["nolane", first, second] => builder.add_mark(first, second, line)
       else => fail invalid(line, "expected {line_forms}")
     }
   }

@@ -48,8 +48,19 @@ test "a capacity out of range is refused" {
 }
 
 test "a line of any other shape is refused" {
-  expect refusal(each("link a", "link a c 1 1", "route a", "node a", "tree a", "tree a b c"))
-    == "line 3: expected `link NODE NODE [CAPACITY]`, `route NODE NODE...` or `tree PARENT CHILD`"
+  line = each(
+    "link a",
+    "link a c 1 1",
+    "route a",
+    "node a",
+    "tree a",
+    "tree a b c",
+    "nolane a",
+    "nolane a b c",
+  )
+  expect refusal(line)
+    == "line 3: expected `link NODE NODE [CAPACITY]`, `route NODE NODE...`, "
+      + "`tree PARENT CHILD` or `nolane NODE NODE`"
 }
 
 test "a tree line hangs either end of a link below the other" {
@@ -71,6 +82,32 @@ test "the first bad tree line is refused, ahead of any later fault" {
     ),
   )
   expect refusal("{lines}\n{each("", "route a b", "nonsense")}") == problem
+}
+
+test "a mark covers one link both ways, wherever and however often it's given" {
+  (before, after) = (each("", "nolane a b\n"), each("nolane a b", "nolane b a # theirs"))
+  network = parse("link a b\nlink b c\n{before}route a b c\ntree b c\n{after}")
+  expect network.is_marked(0, 1) and network.is_marked(1, 0)
+  expect not network.is_marked(1, 2) and not network.is_marked(2, 1)
+}
+
+test "a mark needs a link above it" {
+  (lines, problem) = each(
+    ("nolane a d\nlink a d", "line 3: no link above this line mentions d"),
+    ("nolane c a\nlink c a", "line 3: no link above this line joins c and a"),
+    ("nolane a a", "line 3: no link above this line joins a and a"),
+  )
+  expect refusal("{lines}\n{each("", "route a b", "nonsense")}") == problem
+}
+
+test "of a mark and a tree line on one link, the later is refused" {
+  earlier = each("a b", "b a")
+  (x, y) = each(("a", "b"), ("b", "a"))
+  rest = each("", "route a b", "nonsense")
+  expect refusal("nolane {earlier}\ntree {x} {y}\n{rest}")
+    == "line 4: the link between {x} and {y} is marked, so it can't be in a tree"
+  expect refusal("tree {earlier}\nnolane {x} {y}\n{rest}")
+    == "line 4: the link between {x} and {y} is in a tree, so it can't be marked"
 }
 
 type FewNodes = Int where 0 <= it < 6
