@@ -1,12 +1,12 @@
 // Chooses which escape lanes to add, and measures the detours that they make.
 //
 // Three things keep the added space small. Unless the file gives its own, the trees span only the
-// links over which dangerous routes are forwarded. A lane is added only if some message could use
-// it, and each has one slot.
+// unmarked links over which dangerous routes are forwarded. A lane is added only if some message
+// could use it, and each has one slot.
 part proofs/escapes
 
 import ./forest { Direction, Forest, Lane }
-import ./network { Capacity, Network, Node, Route, invalid }
+import ./network { Capacity, Channel, Network, Node, Route, invalid }
 
 pub const lane_capacity: Capacity = 1
 
@@ -239,11 +239,39 @@ fn check_route(network: Network, route: Route, forest: Forest) {
   }
 }
 
+fn unmarked(network: Network, links: [(Int, Int)]) -> List<(Int, Int)> {
+  links.filter(((a, b)) => not network.is_marked(Node(a), Node(b)))
+}
+
+// Refuses a dangerous route that's forwarded over a marked link whose ends no tree could join.
+fn check_marked_hops(network: Network, route: Route, forest: Forest) {
+  for hop in route.hops[1..] {
+    Channel { from, to, .. } = network.channels[hop]
+    if forest.are_joined(from, to) or not network.is_marked(from, to) { continue }
+    fail invalid(
+      route.line,
+      "this dangerous route is forwarded over the marked link {network.channel_name(hop)}, "
+        + "and no unmarked links lead round it",
+    )
+  }
+}
+
+fn own_trees(network: Network, is_dangerous: [Bool]) -> Forest {
+  used = dangerous_links(network, is_dangerous)
+  pieces = Forest.spanning(network.names.size, unmarked(network, used))
+  gaps = used.filter(((a, b)) => not pieces.are_joined(Node(a), Node(b)))
+  if gaps.is_empty() { return pieces }
+
+  for id, route in network.routes {
+    if is_dangerous[id] { check_marked_hops(network, route, pieces) }
+  }
+
+  pieces
+}
+
 // The trees that will have lanes: those of the file if it has any, and otherwise the tool's own.
 fn choose_trees(network: Network, is_dangerous: [Bool]) -> Forest {
-  if not network.has_trees() {
-    return Forest.spanning(network.names.size, dangerous_links(network, is_dangerous))
-  }
+  if not network.has_trees() { return own_trees(network, is_dangerous) }
 
   // Every lane leads toward a dangerous route's destination, and each of those needs a lane.
   var destinations = List<Node>()
@@ -276,8 +304,8 @@ pub fn Escapes.new(network: Network, is_dangerous: [Bool]) -> Escapes {
   // A network with no dangerous route gets no lanes.
   claim if not is_dangerous.has(true) { succeeds and result.lanes.is_empty() }
 
-  // Only the file's own trees can be refused, and they're never extended.
-  claim if not network.has_trees() { succeeds }
+  // Only a file with tree lines or marks can be refused, and its own trees are never extended.
+  claim if not network.has_trees() and network.marks.is_empty() { succeeds }
   claim if succeeds { keeps_to_tree_lines(result.forest, network) }
 
   claim if succeeds { result.forest.node_count() == network.names.size }

@@ -28,6 +28,12 @@ test "the file's trees get only the lanes that a message could use" {
   expect lane_names(samples.triangle.replace("route c a b", "tree c a")).is_empty()
 }
 
+test "a mark changes nothing on a link that forwards no dangerous route" {
+  spurs = "link x a\nlink c y\nroute x a b c\nroute b c y\n"
+  expect lane_names(samples.triangle + spurs + "nolane a x\nnolane c y\n")
+    == lane_names(samples.triangle + spurs)
+}
+
 test "the worst detour in a ring goes all the way back round" {
   detours = escapes_for(network.parse(samples.ring(9, 2))).detours
   expect (detours.point_count, detours.longer_count, detours.most_extra_hops) == (9, 1, 7)

@@ -24,7 +24,8 @@ const default_message_total = 100_000
 
 // Checks a network of forwarding threads for circular buffer waits. FILE, or - for standard input,
 // has lines of the form `link NODE NODE [CAPACITY]` and `route NODE NODE...`. To choose the escape
-// trees yourself, add a line `tree PARENT CHILD` for each of their edges.
+// trees yourself, add a line `tree PARENT CHILD` for each of their edges. To keep escape lanes off
+// a link, add a line `nolane NODE NODE`.
 data Options {
   all: Bool,  // don't shorten long lists
   command: Command,

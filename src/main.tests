@@ -1,6 +1,6 @@
 // These tests run the real main on a simulated machine.
 import server/scenarios { CommandResult, run_command, write_file }
-import ./samples { stranded }
+import ./samples { cut_off, stranded }
 
 const chain: Str = "link a b\nlink b c 2 # wide\nroute a b c\nroute c b\n"
 
@@ -421,9 +421,137 @@ test "a file may have both trees and marks, on different links" with scenarios {
   })
 }
 
-test "the help covers tree lines and the plan" with scenarios {
+test "the tool's own trees keep off marked links" with scenarios {
+  with_tool(() => {
+    one_tree = """
+      tree b a
+      tree b c
+      node b 0
+      node a 1
+      node c 2
+      lane b a down 1 1
+      lane b c down 2 2
+      lane a b up
+      lane c b up
+      escape 4 a c
+      escape 5 b a
+      escape 6 c b
+
+      """
+    expect run_command("plan -", input: samples.triangle + "nolane c a\n")
+      == CommandResult { stdout: one_tree }
+
+    two_trees = """
+      tree c a
+      tree c b
+      tree q p
+      tree q r
+      node c 0
+      node a 1
+      node b 2
+      node q 3
+      node p 4
+      node r 5
+      lane c a down 1 1
+      lane c b down 2 2
+      lane a c up
+      lane b c up
+      lane q p down 4 4
+      lane q r down 5 5
+      lane p q up
+      lane r q up
+      escape 9 a c
+      escape 10 b a
+      escape 11 c b
+      escape 12 p r
+      escape 13 q p
+      escape 14 r q
+
+      """
+    input = "link a b\nlink b c\nlink c a\nlink p q\nlink q r\nlink r p\nnolane a b\nnolane p r\n"
+      + "route a b c\nroute b c a\nroute c a b\nroute p q r\nroute q r p\nroute r p q\n"
+    expect run_command("plan -", input: input) == CommandResult { stdout: two_trees }
+  })
+}
+
+test "a marked link keeps its buffers and routes, and the tree is rooted opposite" with scenarios {
+  with_tool(() => {
+    file = """
+      link a b 2
+      link b c
+      link c d
+      link d e
+      link e a
+      nolane b a   # another team owns this link
+      route a b c
+      route b c d
+      route c d e
+      route d e a
+      route e a b
+      nolane a b
+
+      """
+    stdout = """
+      Network: 5 nodes, 10 buffers with 12 slots, 5 routes
+
+      Dependencies: 5
+        a->b  waits on  b->c  (route on line 7)   in a cycle
+        b->c  waits on  c->d  (route on line 8)   in a cycle
+        c->d  waits on  d->e  (route on line 9)   in a cycle
+        d->e  waits on  e->a  (route on line 10)  in a cycle
+        e->a  waits on  a->b  (route on line 11)  in a cycle
+
+      Dangerous cycles: in 1 group of buffers
+        A cycle of 5, among 5 that wait on each other:
+          a->b  waits on  b->c  (route on line 7)
+          b->c  waits on  c->d  (route on line 8)
+          c->d  waits on  d->e  (route on line 9)
+          d->e  waits on  e->a  (route on line 10)
+          e->a  waits on  a->b  (route on line 11)
+
+      Escape lanes: 8, on 1 spanning tree, for 5 of 5 routes
+        b->c  up
+        c->d  up
+        d->e  down
+        e->a  down
+        a->e  up
+        e->d  up
+        c->b  down
+        d->c  down
+        Added space: 8 slots (+66.7%)
+
+      Detours: at 1 of 5 points where a message can escape
+        The worst adds 3 hops to the route on line 11:
+          route   a b
+          escape  a e d c b
+
+      """
+    write_file("five.net", file)
+    expect run_command("check five.net") == CommandResult { exit_code: 1, stdout }
+
+    drained = run_command("run five.net --messages 20 --all")
+    expect drained.exit_code == 0 and drained.stdout.contains("(escape)")
+    expect ["a->b", "b->a"].all(hop => not drained.stdout.contains("{hop} (escape)"))
+  })
+}
+
+test "every command refuses marks that leave a message no way to escape" with scenarios {
+  command = each("check -", "plan -", "run -", "run - --no-escape")
+  (marks, problem) = each<(Str, Text)>(
+    ("nolane a b\nnolane a c\n", cut_off(5, "c->a")),
+    ("link c x\nnolane x c\nroute a b c x\n", cut_off(9, "c->x")),
+    ("nolane a b\nnolane a c\nlink a a\n", "line 9: a can't be linked to itself"),
+  )
+  with_tool(() => {
+    expect run_command(command, input: samples.triangle + marks)
+      == CommandResult { exit_code: 2, stderr: "gridlock: {problem}\n" }
+  })
+}
+
+test "the help covers tree lines, marks and the plan" with scenarios {
   with_tool(() => {
     help = run_command("--help").stdout
     expect help.contains("`tree PARENT CHILD`") and help.contains("plan FILE")
+    expect help.contains("`nolane NODE NODE`")
   })
 }

@@ -50,12 +50,12 @@ pub type Plan {
   // If the file has tree lines, no tree has an edge that isn't one of them.
   claim escapes.keeps_to_tree_lines(@escapes.forest, @network)
 
-// Fails if the file's own trees leave a dangerous route without a way to its destination.
+// Fails if the file's own trees or marks leave a dangerous route without a way to its destination.
 pub fn Plan.new(take network: Network) -> Plan {
   claim if succeeds { result.network == network }
 
-  // A file without tree lines is never refused.
-  claim if not network.has_trees() { succeeds }
+  // A file without tree lines or marks is never refused.
+  claim if not network.has_trees() and network.marks.is_empty() { succeeds }
 
   // Routes that are already free of cycles get no extra lanes.
   claim if not cycles.has_cycle(network) { succeeds and result.escapes.lanes.is_empty() }

@@ -111,6 +111,12 @@ pub fn stranded(line: Int, node: Str, destination: Str) -> Text {
     + "but isn't in the same tree as its destination, {destination}"
 }
 
+// The refusal of a route that marks cut off from its destination.
+pub fn cut_off(line: Int, hop: Str) -> Text {
+  "line {line}: this dangerous route is forwarded over the marked link {hop}, "
+    + "and no unmarked links lead round it"
+}
+
 // A plain version of the dependency graph: whether a route takes these two channels in a row.
 pub fn waits_directly(network: Network, held: Int, wanted: Int) -> Bool {
   for route in network.routes {
