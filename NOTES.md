@@ -63,8 +63,8 @@
 - A mark comes after its link, but may come before or after the routes, name the link's ends in
   either order, and be repeated. A bad one is refused even if no route is dangerous.
 - The tool's trees only take other links than those that forward dangerous routes where marks cut
-  those apart. They may then take any unmarked link, even one that's on no route, and may hold a
-  node that gets no lane.
+  those apart. They may then take any unmarked link, even one that's on no route, but none that
+  they could do without. Links near the marks come first, though the way isn't always the shortest.
 - A route with no way round a marked link is only refused if the file has no other fault. The
   refusal names the first such route's line, and not the mark's.
 - The report counts only the trees that have a lane.

@@ -1,10 +1,11 @@
 // Chooses which escape lanes to add, and measures the detours that they make.
 //
 // Three things keep the added space small. Unless the file gives its own, the trees span only the
-// unmarked links over which dangerous routes are forwarded. A lane is added only if some message
-// could use it, and each has one slot.
+// unmarked links over which dangerous routes are forwarded, and any that are needed to get round
+// the marked ones. A lane is added only if some message could use it, and each has one slot.
 part proofs/escapes
 
+import ./bridges
 import ./forest { Direction, Forest, Lane }
 import ./network { Capacity, Channel, Network, Node, Route, invalid }
 
@@ -257,16 +258,22 @@ fn check_marked_hops(network: Network, route: Route, forest: Forest) {
 }
 
 fn own_trees(network: Network, is_dangerous: [Bool]) -> Forest {
+  node_count = network.names.size
   used = dangerous_links(network, is_dangerous)
-  pieces = Forest.spanning(network.names.size, unmarked(network, used))
+  kept = unmarked(network, used)
+  pieces = Forest.spanning(node_count, kept)
   gaps = used.filter(((a, b)) => not pieces.are_joined(Node(a), Node(b)))
   if gaps.is_empty() { return pieces }
 
+  // Messages have to escape across these marked links too, so the trees go round them.
+  links = network.channels.map(channel => (Int(channel.from), Int(channel.to)))
+  added = bridges.across(node_count, gaps, kept, unmarked(network, links))
+  forest = Forest.spanning(node_count, kept + added)
   for id, route in network.routes {
-    if is_dangerous[id] { check_marked_hops(network, route, pieces) }
+    if is_dangerous[id] { check_marked_hops(network, route, forest) }
   }
 
-  pieces
+  forest
 }
 
 // The trees that will have lanes: those of the file if it has any, and otherwise the tool's own.

@@ -34,6 +34,17 @@ test "a mark changes nothing on a link that forwards no dangerous route" {
     == lane_names(samples.triangle + spurs)
 }
 
+test "other links are left alone while the dangerous ones hold together" {
+  hub = "link h a\nlink h b\nlink h c\n"
+  expect lane_names(samples.triangle + hub + "nolane a b\n") == ["a->c", "b->c", "c->a", "c->b"]
+}
+
+test "two groups only share a tree if a way round passes from one to the other" {
+  both = samples.triangle + samples.ring(3, 2) + "nolane a b\nnolane a c\nlink a n0\n"
+  expect escapes_for(network.parse(both + "link a x\nlink x b\n")).forest.roots.size == 2
+  expect escapes_for(network.parse(both + "link n1 b\n")).forest.roots.size == 1
+}
+
 test "the worst detour in a ring goes all the way back round" {
   detours = escapes_for(network.parse(samples.ring(9, 2))).detours
   expect (detours.point_count, detours.longer_count, detours.most_extra_hops) == (9, 1, 7)

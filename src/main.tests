@@ -535,11 +535,50 @@ test "a marked link keeps its buffers and routes, and the tree is rooted opposit
   })
 }
 
+test "where marks cut the dangerous links apart, the tree goes round by others" with scenarios {
+  with_tool(() => {
+    input = samples.triangle
+      + "link a x\nlink x y\nlink y b\nlink y far\nlink far farther\nnolane a b\nnolane a c\n"
+    stdout = """
+      tree y b
+      tree b c
+      tree y x
+      tree x a
+      node y 0
+      node b 1
+      node c 2
+      node x 3
+      node a 4
+      lane y b down 1 2
+      lane y x down 3 4
+      lane b c down 2 2
+      lane b y up
+      lane c b up
+      lane x a down 4 4
+      lane x y up
+      lane a x up
+      escape 4 a c
+      escape 5 b a
+      escape 6 c b
+
+      """
+    expect run_command("plan -", input: input) == CommandResult { stdout }
+
+    drained = run_command("run - --messages 20 --all", input: input)
+    expect drained.exit_code == 0 and drained.stdout.contains("x->y (escape)")
+  })
+}
+
 test "every command refuses marks that leave a message no way to escape" with scenarios {
   command = each("check -", "plan -", "run -", "run - --no-escape")
   (marks, problem) = each<(Str, Text)>(
     ("nolane a b\nnolane a c\n", cut_off(5, "c->a")),
     ("link c x\nnolane x c\nroute a b c x\n", cut_off(9, "c->x")),
+    ("link a x\nlink x b\nnolane a b\nnolane a c\nnolane b x\n", cut_off(5, "c->a")),
+    (
+      "link a x\nlink x b\nlink c y\nnolane a b\nnolane a c\nnolane c y\nroute a b c y\n",
+      cut_off(13, "c->y"),
+    ),
     ("nolane a b\nnolane a c\nlink a a\n", "line 9: a can't be linked to itself"),
   )
   with_tool(() => {

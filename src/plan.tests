@@ -59,6 +59,7 @@ test "small cyclic networks can freeze without their lanes, and in no way with t
     "link a b\nlink b c\nroute a b a b c",
     samples.triangle + "tree a b\ntree b c\n",
     samples.triangle + "link h a\nlink h b\ntree h a\ntree h b\ntree b c\n",
+    samples.triangle + "link h a\nlink h b\nnolane a b\nnolane a c\n",
   )
   expect can_freeze(text, may_escape: false) and not can_freeze(text, may_escape: true)
 }
