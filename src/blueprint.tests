@@ -1,3 +1,4 @@
+import graph { UnionFind }
 import ./network { Node, Route }
 import ./plan { Message }
 import ./report
@@ -80,6 +81,60 @@ test "the drawn trees are often refused, and often accepted with lanes" {
   expect outcomes.count(outcome => outcome.starts_with("tree")) >= 20
 }
 
+fn has_mark(file: Str, a: Str, b: Str) -> Bool {
+  file.contains("nolane {a} {b}\n") or file.contains("nolane {b} {a}\n")
+}
+
+// The line of the first dangerous route with a forwarder that can't reach its destination at all
+// without a marked link.
+fn first_cut_off(file: Str) -> Int? {
+  sample = network.parse(file)
+  chains = samples.wait_chains(sample)
+  var groups = UnionFind.new()
+  for link in sample.channels {
+    if has_mark(file, sample.names[link.from], sample.names[link.to]) { continue }
+    _ = groups.union(link.from, link.to)
+  }
+
+  for route in sample.routes {
+    later_hops = List.filled_by(route.hops.size - 1, i => i + 1)
+    if not later_hops.any(i => chains[route.hops[i]][route.hops[i - 1]]) { continue }
+    for hop in route.hops[1..] {
+      if groups.find(sample.channels[hop].from) != groups.find(route.destination) {
+        return route.line
+      }
+    }
+  }
+
+  none
+}
+
+test "a plan keeps off every mark, and is only refused if no plan could" (seed: u32) {
+  file = samples.random_file_with_marks(seed, 12, cut_chance: 0.1)
+  plan = plan_of(file) catch e {
+    expect first_cut_off(file) is some(line) and e.message.starts_with("line {line}: ")
+    return
+  }
+
+  expect first_cut_off(file) is none
+  for line in text(plan).lines() {
+    if line.split(' ').list() is ["tree" | "lane", a, b, ..] { expect not has_mark(file, a, b) }
+  }
+
+  // The rest is as if the same trees had been given, with no marks.
+  unmarked = file.replace("nolane", "#")
+  tree_lines = text(plan).lines().filter(line => line.starts_with("tree "))
+  expect text(plan) == model(network.parse(unmarked + tree_lines.join("\n")))
+  expect report.analysis(plan, :full) == report.analysis(plan_of(unmarked), :full)
+}
+
+test "the drawn marks are often refused, and often need a way round" {
+  files = List.filled_by(100, seed => samples.random_file_with_marks(u32(seed), 8, cut_chance: 0.1))
+  accepted = files.filter(file => first_cut_off(file) is none)
+  expect files.size - accepted.size >= 10
+  expect accepted.count(file => text(plan_of(file)).contains("lane spare")) >= 10
+}
+
 // The nodes that a message visits after it escapes, by the printed lines alone.
 fn follow(printed: Str, start: Str, destination: Str) -> List<Text> {
   rows = printed.lines().map(line => line.split(' ').list())
@@ -118,7 +173,13 @@ fn escape_in_run(plan: Plan, route: Size, hops: Size) -> List<Text>? {
 }
 
 test "the printed plan alone leads each message by the lanes that run would use" (seed: u32) {
-  plan = plan_of(each(samples.random_file(seed, 12), samples.random_file_with_trees(seed, 12)))
+  plan = plan_of(
+    each(
+      samples.random_file(seed, 12),
+      samples.random_file_with_trees(seed, 12),
+      samples.random_file_with_marks(seed, 12),
+    )
+  )
   printed = text(plan)
   for id, route in plan.network.routes {
     may_escape = printed.contains("\nescape {route.line} ")
@@ -135,7 +196,8 @@ fn full_report(plan: Plan) -> Text { report.analysis(plan, :full) + report.remed
 
 test "adding the printed tree lines changes neither the report nor the plan" (seed: u32) {
   // The second network lies apart from the first, so there are often several trees.
-  file = samples.random_file(seed, 16) + samples.random_file(seed / 2, 6).replace(" n", " m")
+  file = each(samples.random_file(seed, 16), samples.random_file_with_marks(seed, 16))
+    + samples.random_file(seed / 2, 6).replace(" n", " m")
   before = plan_of(file)
   tree_lines = text(before).lines().filter(line => line.starts_with("tree "))
   after = plan_of(file + tree_lines.join("\n"))

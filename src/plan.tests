@@ -95,7 +95,11 @@ fn forced_waits(plan: Plan, route: Size) -> List<(Int, Int)> {
 }
 
 test "every choice leads to the destination, and waits with no escape make no cycle" (seed: u32) {
-  file = each(samples.random_file(seed, 16), samples.random_file_with_trees(seed, 16))
+  file = each(
+    samples.random_file(seed, 16),
+    samples.random_file_with_trees(seed, 16),
+    samples.random_file_with_marks(seed, 16),
+  )
   plan = Plan(network.parse(file))
   var waits = List<(Int, Int)>()
   for route in 0..plan.network.routes.size { waits.append(forced_waits(plan, route)) }

@@ -1,6 +1,7 @@
 // Networks for the tests of several modules.
+import graph { UnionFind }
 import random
-import ./network { Network }
+import ./network { Network, Node }
 
 // Three nodes, each of which sends the long way round to the one before it.
 pub const triangle: Str = "link a b\nlink b c\nlink c a\nroute a b c\nroute b c a\nroute c a b\n"
@@ -80,6 +81,37 @@ pub fn random_file_with_trees(seed: u32, max_nodes: Int, cut_chance: F64 = 0.0) 
 
   rng.shuffle(edit lines)
   text + lines.join("")
+}
+
+// Adds to such a network some chains of links that no route takes, and then marks most links but
+// for a spanning tree, which favors the chains. So there's a way round each mark, unless one of
+// that tree's edges is marked too, with a `cut_chance`.
+pub fn random_file_with_marks(seed: u32, max_nodes: Int, cut_chance: F64 = 0.0) -> Text {
+  var rng = random.new(~seed), text = random_file(seed, max_nodes)
+  routed = network.parse(text)
+  for name in routed.names {
+    if rng.chance(0.6) { text.add("link spare{rng.below(4)} {name}\n") }
+  }
+
+  for i in 1..4 {
+    if rng.chance(0.5) { text.add("link spare{i - 1} spare{i}\n") }
+  }
+
+  sample = network.parse(text)
+  var links = copy sample.channels, groups = UnionFind.new(), tree = Set<(Node, Node)>()
+  rng.shuffle(edit links)
+  links.sort_by(link => max(link.from, link.to) < routed.names.size)
+  for link in links {
+    if groups.union(link.from, link.to) {
+      tree.extend([(link.from, link.to), (link.to, link.from)])
+    }
+
+    if rng.chance(if tree.has((link.from, link.to)) { cut_chance } else { 0.6 }) {
+      text.add("nolane {sample.names[link.from]} {sample.names[link.to]}\n")
+    }
+  }
+
+  text
 }
 
 // Makes a circle that's sure to freeze under endless traffic, since a route goes round it so often

@@ -22,6 +22,11 @@ test "so does one with any trees that are accepted" (seed: u32, threads: u8) {
   expect_clean_run(plan, 5, 1 + Int(threads) % 10)
 }
 
+test "so does one whose trees have to go round marked links" (seed: u32, threads: u8) {
+  plan = Plan(network.parse(samples.random_file_with_marks(seed, 10)))
+  expect_clean_run(plan, 5, 1 + Int(threads) % 10)
+}
+
 test "everything is delivered once, however the threads interleave" {
   plan = Plan(network.parse(samples.ring(4, 3) + "link x n0 2\nroute x n0 n1\n"))
   threads = each(2, 5)
