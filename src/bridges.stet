@@ -11,6 +11,8 @@ fn nearest_first(node_count: Size, links: [(Int, Int)], gaps: [(Int, Int)]) -> L
   }
 
   ends = gaps.map(gap => gap.0) + gaps.map(gap => gap.1)
+
+  // allow(slow-guard): one pass over the ends costs less than the search.
   paths = both_ways.shortest_paths(ends, List.filled(links.size, u32(1)))
   links
     .filter(((a, _)) => paths.cost(a) is not none)
