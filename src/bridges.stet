@@ -54,6 +54,8 @@ pub fn across(
   kept: [(Int, Int)],
   allowed: [(Int, Int)],
 ) -> List<(Int, Int)> {
+  claim every bridge in result { allowed.has(bridge) }
+
   // A search for each gap would take too long, so all that can be joined is joined at once, as in
   // Kruskal's algorithm, and what no gap needs is then dropped.
   var groups = UnionFind.new(), bridges = List<(Int, Int)>()

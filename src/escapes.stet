@@ -92,6 +92,13 @@ pub spec fn keeps_to_tree_lines(forest: Forest, network: Network) -> Bool {
   }
 }
 
+// Whether no edge lies on a marked link, even one that gets no lane.
+pub spec fn keeps_off_marks(forest: Forest, network: Network) -> Bool {
+  every lane: Lane {
+    if forest.has_edge(lane) { network.allows_lanes(lane.from, lane.to) }
+  }
+}
+
 // A tree's edge is named by its lower node, so keys are less than twice the number of nodes.
 fn key(lane: Lane) -> Int {
   match lane.direction {
@@ -241,6 +248,8 @@ fn check_route(network: Network, route: Route, forest: Forest) {
 }
 
 fn unmarked(network: Network, links: [(Int, Int)]) -> List<(Int, Int)> {
+  claim every (a, b) in result { links.has((a, b)) and network.allows_lanes(a, b) }
+
   links.filter(((a, b)) => not network.is_marked(Node(a), Node(b)))
 }
 
@@ -258,6 +267,9 @@ fn check_marked_hops(network: Network, route: Route, forest: Forest) {
 }
 
 fn own_trees(network: Network, is_dangerous: [Bool]) -> Forest {
+  claim if network.marks.is_empty() or not is_dangerous.has(true) { succeeds }
+  claim if succeeds { is_over_unmarked_links(result, network) }
+
   node_count = network.names.size
   used = dangerous_links(network, is_dangerous)
   kept = unmarked(network, used)
@@ -278,6 +290,11 @@ fn own_trees(network: Network, is_dangerous: [Bool]) -> Forest {
 
 // The trees that will have lanes: those of the file if it has any, and otherwise the tool's own.
 fn choose_trees(network: Network, is_dangerous: [Bool]) -> Forest {
+  claim if not is_dangerous.has(true) { succeeds }
+  claim if not network.has_trees() and network.marks.is_empty() { succeeds }
+  claim if succeeds { is_over_unmarked_links(result, network) }
+  claim if succeeds { keeps_to_tree_lines(result, network) }
+
   if not network.has_trees() { return own_trees(network, is_dangerous) }
 
   // Every lane leads toward a dangerous route's destination, and each of those needs a lane.
@@ -314,6 +331,7 @@ pub fn Escapes.new(network: Network, is_dangerous: [Bool]) -> Escapes {
   // Only a file with tree lines or marks can be refused, and its own trees are never extended.
   claim if not network.has_trees() and network.marks.is_empty() { succeeds }
   claim if succeeds { keeps_to_tree_lines(result.forest, network) }
+  claim if succeeds { keeps_off_marks(result.forest, network) }
 
   claim if succeeds { result.forest.node_count() == network.names.size }
   claim if succeeds {

@@ -31,6 +31,11 @@ pub type Network {
     if above is some(parent) { @are_linked(parent, child) }
   }
 
+  // No link has both a mark and a tree line.
+  claim every (a, b) in @marks {
+    a < @names.size and b < @names.size and @parents[a] != b and @parents[b] != a
+  }
+
 // Each hop starts where the one before it ended, and only the last one reaches the destination.
 pub spec fn is_path(channels: [Channel], route: Route) -> Bool {
   hops = route.hops
@@ -47,9 +52,18 @@ pub spec fn Network.are_linked(self, a: Int, b: Int) -> Bool {
   }
 }
 
+// Whether no mark names these two nodes, in either order.
+pub spec fn Network.allows_lanes(self, a: Int, b: Int) -> Bool {
+  every (one, other) in @marks {
+    not (one == a and other == b) and not (one == b and other == a)
+  }
+}
+
 pub fn Network.has_trees(self) -> Bool { @parents.any(parent => parent is not none) }
 
 pub fn Network.is_marked(self, a: Node, b: Node) -> Bool {
+  claim result == not @allows_lanes(a, b)
+
   @marks.has((a, b)) or @marks.has((b, a))
 }
 
