@@ -112,13 +112,32 @@ The network's file has to end in a line feed, or `cat` joins its last line to th
 - Each node that forwards a dangerous route has to be in the same tree as the route's destination.
   The first route that fails this is refused, even under `--no-escape`.
 
+## Keeping lanes off a link
+
+A line `nolane A B` marks the link between A and B, which then gets no lane in either direction. Its
+own buffers and the routes over it stay as they are, and marks aren't listed in the report or the
+plan. The line may name the ends in either order, come before or after the routes, and be repeated.
+
+    echo 'nolane north east' | cat examples/ring.net - | tmp/gridlock plan -
+
+The tool's own trees keep off marked links, and are still rooted near their middle. A message on a
+dangerous route has to be able to escape even where its route goes on over a marked link, so the
+trees go round it, by links that no route takes if need be.
+
+- A mark is refused if no link above it joins the two.
+- A link can't have both a mark and a tree line, and the later of the two lines is refused.
+- If a dangerous route is forwarded over a marked link, and no unmarked links lead round that link,
+  the first such route is refused, even under `--no-escape`. Remove a mark, or add a link. A route's
+  first hop needs no way round.
+
 ## How it works
 
 One buffer *waits on* another if a route takes them in a row. A route is *dangerous* if one of its
-waits is on a cycle. Unless the file has its own trees, the links over which dangerous routes are
-forwarded get a spanning tree, rooted near their middle. When a message on such a route finds its
-next buffer full, it also waits for an *escape lane*, and takes whichever has room first. From then
-on it stays in the lanes, which lead up the tree until its destination is below it, and then down.
+waits is on a cycle. Unless the file has its own trees, the unmarked links over which dangerous
+routes are forwarded get a spanning tree, rooted near their middle, with other links added where
+marks cut them apart. When a message on such a route finds its next buffer full, it also waits for
+an *escape lane*, and takes whichever has room first. From then on it stays in the lanes, which lead
+up the tree until its destination is below it, and then down.
 
 A lane has one slot, and is added only if some message could use it. So n nodes never gain more than
 2(n - 1) slots, however many links and routes they have.
@@ -147,7 +166,7 @@ tool would panic, with exit code 101. That they always pass is only tested.
 - The groups of buffers that the graph library finds are exactly those that wait on each other.
 - Each tree's nodes have the right numbers and depths.
 - Each node at which a message can escape is in the same tree as its destination. Where the file's
-  own trees fail this, the file is refused instead.
+  own trees or its marks rule that out, the file is refused instead.
 
 Every run also ends with an audit, that each accepted message arrived at its destination exactly
 once, or is still in a gridlock that `--no-escape` allowed. For a gridlock it only compares counts.
@@ -166,8 +185,10 @@ once, or is still in a gridlock that `--no-escape` allowed. For a gridlock it on
   slots. Which links the tool's own trees take, and where they're rooted, are only tested.
 - If a file has tree lines, each edge of the trees is one of them, with the same parent and child.
   That a tree is kept whole is only tested.
-- Only a file with both tree lines and a cycle can be refused for a route that the trees don't
-  serve. That no such file is refused without cause is only tested.
+- No lane and no edge of a tree lies on a marked link, in either direction. That each `nolane` line
+  is read as a mark on the link that it names is only tested.
+- Only a file with a cycle, and with tree lines or marks, can be refused for a route that the trees
+  don't serve. That no such file is refused without cause is only tested.
 - The routing rule offers a lane wherever it forwards a message on a dangerous route, and never on
   another route. Lanes only wait on other lanes, and never in a circle.
 - Each buffer that it offers exists, has a number of its own, and starts at the node that holds the
@@ -223,11 +244,13 @@ drains, with no wake-up lost, is only tested. A run that fell short couldn't rep
 - **Reading the file,** though each route that's accepted is proved to be an unbroken path that ends
   on first reaching its destination, and a file that's accepted is proved to have no text after a
   carriage return on any line. Each parent that's read from a tree line is proved to be linked to
-  its child.
+  its child, by a link with no mark.
+- **Ways round marked links.** On random networks and marks, one is found whenever there is one, and
+  it takes no link that it could do without.
 - **The plan's text.** On random networks and trees it's compared with a plain version, and followed
   line by line from every point where a message can escape. Adding the printed tree lines to a file
   that has none is tested to change neither its report nor its plan.
 - **The report,** with its figures for detours and buffer use, and the exit codes.
 - **Size and speed.** The built program runs traffic on up to 100,000 nodes, and checks networks of
   several shapes with 200,000, in about a second each. It's as quick to check and plan chosen trees
-  of that size, from a star to a single path.
+  of that size, from a star to a single path, and to go round 200,000 marked links.
