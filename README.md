@@ -156,7 +156,14 @@ take about 27 s on 256 threads, or 3 s on 4, in under 500 MB.
 
 ## How sure each rule is
 
-The proofs are about calls that return. They don't rule out a panic, except where that's said.
+The proofs cover finding cycles, putting lanes on the trees, routing, and each single move of a
+message. Three gaps apply to all of them:
+
+- They start from the network as it was read. That each link, route, tree line and mark is read as
+  it was written is only tested, and so is turning the results into text and exit codes.
+- They stop at one move of one node. That the moves of all threads add up to a run that delivers
+  everything is only tested, though each run's audit would catch one that didn't.
+- They don't rule out a crash (a panic, with exit code 101), except where that's said.
 
 ### Checked at run time
 
@@ -168,10 +175,19 @@ tool would panic, with exit code 101. That they always pass is only tested.
 - Each node at which a message can escape is in the same tree as its destination. Where the file's
   own trees or its marks rule that out, the file is refused instead.
 
-Every run also ends with an audit, that each accepted message arrived at its destination exactly
-once, or is still in a gridlock that `--no-escape` allowed. For a gridlock it only compares counts.
+Two more are made when a run ends:
+
+- An audit checks that each accepted message arrived at its destination exactly once, or is still in
+  a gridlock that `--no-escape` allowed. For a gridlock it only compares counts.
+- Before a gridlock is reported, the tool checks that it's a circle of full buffers whose first
+  messages each want the next one, and panics if it isn't.
 
 ### Proved
+
+**The file** (src/network.stet)
+- If a file is accepted, none of its lines has text after a carriage return.
+- Each route is an unbroken path that ends on first reaching its destination.
+- Each tree line's parent and child are joined by a link with no mark.
 
 **Cycles** (src/cycles.stet says what one is, from the routes alone)
 - The dependency graph has every wait of the routes, and no other. A route counts as dangerous just
@@ -185,51 +201,49 @@ once, or is still in a gridlock that `--no-escape` allowed. For a gridlock it on
   slots. Which links the tool's own trees take, and where they're rooted, are only tested.
 - If a file has tree lines, each edge of the trees is one of them, with the same parent and child.
   That a tree is kept whole is only tested.
-- No lane and no edge of a tree lies on a marked link, in either direction. That each `nolane` line
-  is read as a mark on the link that it names is only tested.
-- Only a file with a cycle, and with tree lines or marks, can be refused for a route that the trees
-  don't serve. That no such file is refused without cause is only tested.
-- The routing rule offers a lane wherever it forwards a message on a dangerous route, and never on
-  another route. Lanes only wait on other lanes, and never in a circle.
-- Each buffer that it offers exists, has a number of its own, and starts at the node that holds the
-  message. For a message that has followed the rule so far, it can't panic.
-- It delivers a message at its destination and nowhere else. Each lane brings a message nearer, and
-  whichever buffers it takes, its journey is less than n hops longer than its route.
-- Under that rule, no set of full buffers can wait only on each other.
+- No lane and no edge of a tree lies on a marked link, in either direction.
+- A file is never refused for lack of a way to escape if it has no cycle, or if it has neither tree
+  lines nor marks. That other files are only refused with good cause is only tested.
+- The *routing rule* says which buffers a message may take next. It offers a lane at every node that
+  forwards a message on a dangerous route, and never on another route. Lanes only wait on other
+  lanes, and never in a circle.
+- Each buffer that the rule offers exists, and starts at the node that holds the message. The rule
+  can't panic on a message that has followed it so far.
+- The rule delivers a message at its destination and nowhere else. Each lane brings the message
+  nearer along the tree, and whichever buffers it takes, its journey is less than n hops longer than
+  its route.
+- With the lanes in use, no set of full buffers can wait only on each other.
 
 **The printed plan** (src/blueprint.stet)
 - The table behind the `lane` lines has every lane, and no other. Wherever the routing rule offers a
-  message a lane, it's the node's first in that table that fits the destination's number. Turning
-  the table into text, and the plan's other lines, are only tested.
+  message a lane, it's the node's first in that table that fits the destination's number. The plan's
+  other lines are only tested.
 
-**One move** (src/fifo.stet, src/forwarder.stet)
+**One move** (src/fifo.stet, src/forwarder.stet, src/switchboard.stet)
 - A buffer never exceeds its link's capacity, or one slot for a lane. It refuses a message only when
   it's full, and doesn't lose, repeat or reorder what it holds.
 - A move passes the message at a buffer's head to one buffer that the rule offers, or delivers it if
   the rule says so, and only then frees its slot. An attempt that fails moves nothing, and no other
-  code moves messages. A node reads only the buffers that lead to it.
-- A blocked message joins the line of each buffer that it's offered. A node writes an alert for the
-  reader when a buffer stops being empty, and for a refused writer when it has room.
-- After handling an alert, a thread runs the step that posts its own before it can count as asleep.
-  The switchboard loses none, and calls a run finished only when all threads count as asleep and no
-  alert is pending.
+  code moves messages. A node takes messages only from its own routes and incoming buffers.
+- A blocked message queues for each buffer that it's offered. That the queue is then served is only
+  tested.
+- A node writes an *alert* to wake a buffer's reader when the buffer stops being empty, and to wake
+  its blocked writer when it has room again.
+- An alert that's posted to another thread is kept until that thread collects it. A run only counts
+  as finished when all threads count as asleep and no posted alert is left. That every alert gets
+  posted and acted on is only tested.
 
 **Cutting a run short** (src/lookout.stet)
-- A thread only stops its routes early if it has found a gridlock, or if one that has found a
-  gridlock has raised the alarm.
-- A look finds a gridlock just when, by the waits that it read, some buffers wait only for each
-  other. Each of those waits is that of a full buffer's first message. That it reads all the waits
-  that matter, and at one instant, and that such buffers can never move again, are only tested.
+- Routes only stop sending early after some thread has looked for a gridlock and found one.
+- That look reads what the first messages of full buffers are waiting for, and finds a gridlock just
+  when those waits form a circle. That it reads all the buffers that matter, at one instant, and
+  that such a circle can never move again, are only tested.
 
 **The verdict** (src/ledger.stet, src/traffic.stet)
 - A run only succeeds if its records show every accepted message at its destination exactly once, no
   other arrival, as many messages in all as were asked for, and empty buffers. That each route sends
   its own share is only tested.
-- A gridlock is only reported under `--no-escape`, and is a circle of full buffers whose first
-  messages each want the next one.
-
-These proofs stop at one move of one node. That the moves of all threads add up to a run that
-drains, with no wake-up lost, is only tested. A run that fell short couldn't report success.
+- A run only ends in gridlock under `--no-escape`, and with messages still in its buffers.
 
 ### Only tested
 
@@ -241,10 +255,7 @@ drains, with no wake-up lost, is only tested. A run that fell short couldn't rep
 - **That a freeze soon ends a run.** Circles of several sizes and capacities freeze early and late
   under an endless load, simulated and on real threads. The search of every order also checks that a
   look finds each gridlock and raises no false alarm.
-- **Reading the file,** though each route that's accepted is proved to be an unbroken path that ends
-  on first reaching its destination, and a file that's accepted is proved to have no text after a
-  carriage return on any line. Each parent that's read from a tree line is proved to be linked to
-  its child, by a link with no mark.
+- **Reading the file,** and which bad line is named when it's refused.
 - **Ways round marked links.** On random networks and marks, one is found whenever there is one, and
   it takes no link that it could do without.
 - **The plan's text.** On random networks and trees it's compared with a plain version, and followed
