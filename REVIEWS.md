@@ -60,3 +60,53 @@ The owner has already accepted three more, which still behave as NOTES.md and RE
 first 10 lines of examples/ring.net are called free of cycles. A ladder of 256 nodes gets a detour
 of 128 extra hops. One route along a chain of 256 nodes runs for 79 s by default, and for 1.7 s with
 `--threads 4`.
+
+## 2027-01-09, at 406fdcd (runs and the command line)
+
+**No bug was found.**
+
+### What was tried
+
+- 27,000 random networks, with mixed capacities and routes that revisit nodes, each run with lanes
+  and without, on a busy machine. The report's figures were checked against each other and against
+  the routes: each buffer's peak, load and stalls, the flow through each node, hops, detours, and a
+  gridlock's circle and count.
+- 5,690 random networks that froze at 700 messages a route, run again with 10^12. All but 23 reported
+  a gridlock within 4 s. With smaller loads, those 23 showed no missed freeze: their circles can keep
+  moving for longer as the load grows.
+- Runs of up to 100 million messages, in under 30 MB. Rings, stars and ladders, and `--no-escape` on
+  a small cycle beside a million other buffers, where looking for a freeze cost next to nothing.
+- Every Unicode character in a name, names of 5,000 letters, odd capacities, wrong and repeated
+  options, closed standard streams, and a single core.
+
+### For the owner to decide
+
+Both follow from gaps that NOTES.md names, but go further than it says. The worst is first.
+
+1. **With few threads, `run --no-escape` can pass a dangerous network however long it runs.**
+   NOTES.md says that a short run may get through by luck. With `--threads 1`, this one exited 0 in
+   50 runs of 50, and also with 90 million messages. By default it froze in 50 of 50.
+
+       printf 'link a b 2\nlink b c 2\nlink c a 2\nroute a b c\nroute b c a\nroute c a b\n' |
+         tmp/gridlock run - --no-escape --threads 1
+
+   With `--threads 4`, which README.md suggests for speed, such rings of 64 to 10,000 nodes got
+   through 2,000 messages a route in 8 runs of 40, and in none by default. The report does list the
+   cycle, but someone who tries two slots as a cure sees it end with "Every message reached its
+   destination exactly once". Should such a run say that the network can still freeze?
+
+2. **The ladder's long detours make a large `run` take minutes.** The owner accepted those detours
+   at 256 nodes. At 100,000, the run below takes 277 s, or 340 s with `--threads 4`, since 200,000
+   messages on two-hop routes make 1.25 billion hops. With `tree aN bN` for each rung, and tree lines
+   along the `a` rail, it takes 0.6 s, with as many slots and no detour over 2 hops. Is it enough
+   that a user can choose that tree by hand?
+
+       awk -v n=50000 'BEGIN {
+         for (i = 0; i < n; i++) print "link a" i, "b" i
+         for (i = 1; i < n; i++) {
+           w = "a" i - 1; x = "a" i; y = "b" i; z = "b" i - 1
+           print "link", w, x; print "link", y, z
+           print "route", w, x, y; print "route", x, y, z
+           print "route", y, z, w; print "route", z, w, x
+         }
+       }' | tmp/gridlock run -
