@@ -167,6 +167,20 @@ test "a triangle freezes without escape lanes, and drains with them" with scenar
   })
 }
 
+const all_delivered: Str = "\nEvery message reached its destination exactly once.\n"
+
+const warning: Str =
+  "The network still has a dangerous cycle, so another run without lanes may freeze.\n"
+
+test "a run that gets through a dangerous network without lanes ends in a warning" with scenarios {
+  with_tool(() => {
+    input = "link a b 2\nlink b c 2\nlink c a 2\nroute a b c\nroute b c a\nroute c a b\n"
+    lucky = run_command("run - --no-escape --threads 1 --messages 1000", input: input)
+    expect lucky.exit_code == 0 and lucky.stderr == ""
+    expect lucky.stdout.ends_with("{all_delivered}{warning}")
+  })
+}
+
 test "a freeze is reported while another route still has messages to send" with scenarios {
   threads = each(1, 2, 256)
   with_tool(() => {
