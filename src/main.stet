@@ -75,6 +75,11 @@ fn run(plan: Plan, options: Run, detail: Detail) -> Verdict {
   claim if succeeds and result is :safe { Outcome.ending returned :drained }
   claim if succeeds and result is :dangerous { options.no_escape }
 
+  // A network that can freeze is never left with an all-clear as the last word.
+  claim if succeeds and result is :safe and options.no_escape and cycles.has_cycle(plan.network) {
+    io.printed() is some(out) and out.ends_with("another run without lanes may freeze.\n")
+  }
+
   // The run is judged by the number of messages that the user asked for.
   claim before Outcome.ending(_, judged_plan, judged_load) {
     judged_plan.network == plan.network

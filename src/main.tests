@@ -181,6 +181,30 @@ test "a run that gets through a dangerous network without lanes ends in a warnin
   })
 }
 
+test "only a run without lanes on a network with a cycle warns, and it does unless it freezes" (
+  seed: u32,
+  threads: u8,
+  messages: u8,
+) with scenarios {
+  input = samples.random_file(seed, 6)
+  chains = samples.wait_chains(network.parse(input))
+  has_cycle = any id in 0..chains.size { chains[id][id] }
+  command = "run - --threads {1 + threads % 3} --messages {1 + messages % 3}"
+  with_tool(() => {
+    with_lanes = run_command(command, input: input)
+    expect with_lanes.exit_code == 0 and with_lanes.stdout.ends_with(all_delivered)
+
+    without = run_command("{command} --no-escape", input: input)
+    expect without.stdout.count(warning) == if has_cycle and without.exit_code == 0 { 1 } else { 0 }
+    if without.stdout.contains("\nGRIDLOCK: ") {
+      expect has_cycle and without.exit_code == 1
+    } else {
+      expect without.exit_code == 0
+      expect without.stdout.ends_with(all_delivered + if has_cycle { warning } else { "" })
+    }
+  })
+}
+
 test "a freeze is reported while another route still has messages to send" with scenarios {
   threads = each(1, 2, 256)
   with_tool(() => {
