@@ -30,6 +30,8 @@
 13. No tree that's accepted lets a run with lanes freeze, or adds a lane that no message could use.
 14. No lane and no tree edge ever lies on a marked link, in `check`, `run` or `plan`.
 15. Files without marks keep their reports, their plans and their speed.
+16. A run without lanes on a network with a dangerous cycle never ends without a gridlock or the
+    warning that another may freeze, unless the tool itself fails. No other run gives that warning.
 
 ## Other rules that a user would notice
 
@@ -73,8 +75,7 @@
 - Messages may arrive out of order, since one that escapes can pass or fall behind the rest.
 - A group of buffers that wait on each other is shown with just one of its cycles. The list of
   dependencies marks every wait that's on any cycle.
-- `check` always gives the same report for a file. A run's figures depend on timing, and a short run
-  with `--no-escape` may get through a dangerous network by luck.
+- `check` always gives the same report for a file. A run's figures depend on timing.
 - Only a run with `--no-escape` can end in gridlock. One that stops with full buffers in spite of
   its lanes fails its audit, or panics if a message could still have moved, since the fault would be
   this tool's and not the network's.

@@ -40,6 +40,12 @@ For the network above, the report includes:
 | `--threads N` | Start at most N threads (1 to 256, and 256 by default). Nodes share them if there are too few. |
 | `--no-escape` | Run the network as it was given, and stop sending if any of it freezes. |
 
+It's `check` that decides whether a network is safe. A run with `--no-escape` can get through a
+dangerous one, and with few threads even a very long run can. It then exits with 0, but ends:
+
+    Every message reached its destination exactly once.
+    The network still has a dangerous cycle, so another run without lanes may freeze.
+
 A run with many more threads than cores is slow. One route along a chain of 256 nodes takes over a
 minute on four cores, or under 2 s with `--threads 4`. Each thread also takes two file descriptors,
 so 256 threads need a hard limit (`ulimit -Hn`) of about 600.
@@ -160,7 +166,8 @@ The proofs cover finding cycles, putting lanes on the trees, routing, and each s
 message. Three gaps apply to all of them:
 
 - They start from the network as it was read. That each link, route, tree line and mark is read as
-  it was written is only tested, and so is turning the results into text and exit codes.
+  it was written is only tested, and so is turning the results into text and exit codes, but for
+  the warning that ends a run.
 - They stop at one move of one node. That the moves of all threads add up to a run that delivers
   everything is only tested, though each run's audit would catch one that didn't.
 - They don't rule out a crash (a panic, with exit code 101), except where that's said.
@@ -239,11 +246,13 @@ Two more are made when a run ends:
   when those waits form a circle. That it reads all the buffers that matter, at one instant, and
   that such a circle can never move again, are only tested.
 
-**The verdict** (src/ledger.stet, src/traffic.stet)
+**The verdict** (src/ledger.stet, src/traffic.stet, src/main.stet)
 - A run only succeeds if its records show every accepted message at its destination exactly once, no
   other arrival, as many messages in all as were asked for, and empty buffers. That each route sends
   its own share is only tested.
 - A run only ends in gridlock under `--no-escape`, and with messages still in its buffers.
+- If a run under `--no-escape` succeeds on a network with a cycle, the last thing that it prints is
+  the warning that another run may freeze. That no other run prints it is only tested.
 
 ### Only tested
 

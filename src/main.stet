@@ -103,7 +103,7 @@ fn run(plan: Plan, options: Run, detail: Detail) -> Verdict {
   io.write_stdout(
     report.traffic_totals(plan, load, outcome, elapsed)
       + report.buffer_use(plan, outcome, detail)
-      + report.conclusion(plan, outcome, ending, detail)
+      + report.conclusion(plan, load, outcome, ending, detail)
   )
 
   match ending {

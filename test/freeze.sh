@@ -66,6 +66,7 @@ printf 'link a b\nlink b c\nlink c a 1000000\nroute a b c\nroute b c a\nroute c 
 for threads in 1 3; do
   "$PROGRAM" run network --no-escape --messages 50000 --threads "$threads" > out
   grep -qE '^  delivered +150,000$' out
+  tail -n 1 out | grep -q '^The network still has a dangerous cycle'
 done
 
 [ "$failures" = 0 ]
