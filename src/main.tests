@@ -128,6 +128,40 @@ test "carriage returns at the end of a line are ignored" with scenarios {
   })
 }
 
+const stray_break: Str =
+  "a line break in a comment has more text after it. End each line with a line feed"
+
+test "nor can another line break in a comment" with scenarios {
+  command = each("check -", "check odd.net", "plan -", "run -", "run - --no-escape")
+  links = "link a b\nlink b c\nlink c a\n"
+  (input, problem) = each(
+    (
+      "{links}route a b c\n# the rest\u{2028}route b c a\u{2028}route c a b\n",
+      "line 5: {stray_break}",
+    ),
+    ("{samples.triangle}# theirs\u{85}nolane c a\n", "line 7: {stray_break}"),
+    ("{links}route a b c # first\u{c} \troute b c a\nroute a z\n", "line 4: {stray_break}"),
+    ("link a b\nlink b b # twice\u{2029}route a b\n", "line 2: {stray_break}"),
+    ("{links}route a b c\n# the rest\u{b}route b c a\rroute c a b\n", "line 5: {stray_return}"),
+    ("link a b\nlink b b\n# later\u{b}route a b\n", "line 2: b can't be linked to itself"),
+  )
+  with_tool(() => {
+    write_file("odd.net", input)
+    expect run_command(command, input: input)
+      == CommandResult { exit_code: 2, stderr: "gridlock: {problem}\n" }
+  })
+}
+
+test "line breaks at the end of a comment are ignored" with scenarios {
+  with_tool(() => {
+    input = "# \u{c5}ngstr\u{f6}m\u{2026} and more\nlink a b # wide\u{2028} \u{2029}\t\r\n\u{c}\n"
+      + "link b c # page\u{c}\nroute a b c #\u{85}\u{b}"
+    stdout =
+      chain_report.replace("6 slots, 2 routes", "4 slots, 1 route").replace("line 3", "line 5")
+    expect run_command("check -", input: input) == CommandResult { stdout }
+  })
+}
+
 test "run reports the traffic and each buffer's use" with scenarios {
   with_tool(() => {
     traffic_report = """
