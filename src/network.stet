@@ -198,6 +198,24 @@ spec fn has_hidden_line(line: [u8]) -> Bool {
   }
 }
 
+// Whether one of the characters at which Unicode ends a line starts here. In UTF-8, they're the
+// bytes from line feed to carriage return, and then U+0085, U+2028 and U+2029.
+spec fn is_break_at(line: [u8], at: Size) -> Bool {
+  line.get(at) is some('\n'..='\r')
+    or (line.get(at) == 0xc2 and line.get(at + 1) == 0x85)
+    or (line.get(at) == 0xe2 and line.get(at + 1) == 0x80 and line.get(at + 2) is some(0xa8 | 0xa9))
+}
+
+// Whether an editor could show part of the line's comment as a link, a route, a tree line or a
+// mark. Each of those has a keyword, so any visible ASCII after a break counts.
+spec fn has_line_in_comment(line: [u8]) -> Bool {
+  any start in 0..line.size {
+    line[start] == '#' and any at in start..line.size {
+      is_break_at(line, at) and any later in at..line.size { line[later] is '!'..='~' }
+    }
+  }
+}
+
 // All that may follow a carriage return on its line.
 const line_padding = ascii_set(" \t\r")
 
@@ -208,6 +226,11 @@ pub fn parse(input: [u8]) -> Network {
   // No carriage return hides a link, a route, a tree line or a mark.
   claim if succeeds {
     every line in input.split('\n').remaining() { not has_hidden_line(line) }
+  }
+
+  // Nor does any line break in a comment.
+  claim if succeeds {
+    every line in input.split('\n').remaining() { not has_line_in_comment(line) }
   }
 
   var builder = Builder {}, line = 0

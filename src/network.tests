@@ -186,3 +186,76 @@ test "a file is read just as an editor shows it, or refused where it wouldn't be
   expect network.channels.size == 2 * links and network.routes.size == routes
   expect first_bad_line is none
 }
+
+// A plain version of the rule for the end of a line, which works on characters and not on bytes.
+fn expect_plain_verdict(comment: [u8]) {
+  var is_after_return = false, is_after_break = false
+  var has_stray_return = false, has_stray_break = false
+  for character in comment.utf8_lossy().chars {
+    match character {
+      ' ' | '\t' => {}
+      '\r' => is_after_return = true
+      '\u{b}' | '\u{c}' | '\u{85}' | '\u{2028}' | '\u{2029}' => {
+        has_stray_return = has_stray_return or is_after_return
+        is_after_break = true
+      }
+      else => {
+        has_stray_return = has_stray_return or is_after_return
+        has_stray_break = has_stray_break or is_after_break
+      }
+    }
+  }
+
+  verdict = refusal(concat(["route a b #", comment]))
+  if has_stray_return {
+    expect verdict.starts_with("line 3: a carriage return")
+  } else if has_stray_break {
+    expect verdict.starts_with("line 3: a line break")
+  } else {
+    expect verdict == "accepted"
+  }
+}
+
+// Each byte of each line break is here, so they make whole ones, broken ones and near misses.
+const comment_bytes: List<u8> = ['x', ' ', '\r', 0x0b, 0x0c, 0xc2, 0x85, 0xe2, 0x80, 0xa8, 0xa9]
+
+test "any short comment is refused just if it has text after a line break" {
+  var comments: List<List<u8>> = [[]]
+  for _ in 0..4 {
+    comments = comments.flat_map(comment => comment_bytes.map(byte => comment + [byte]))
+    for comment in comments { expect_plain_verdict(comment) }
+  }
+}
+
+table Piece           | text: Str {
+  mark                | "nolane a b"
+  hash                | "#"
+  space               | " "
+  tab                 | "\t"
+  carriage_return     | "\r"
+  vertical_tab        | "\u{b}"
+  form_feed           | "\u{c}"
+  next_line           | "\u{85}"
+  line_separator      | "\u{2028}"
+  paragraph_separator | "\u{2029}"
+  no_break_space      | "\u{a0}"
+  ends_like_a_break   | "\u{c5}\u{1028}"
+}
+
+test "so is a longer one" (pieces: List<Piece>) {
+  expect_plain_verdict(pieces.map(piece => piece.text).join(""))
+}
+
+test "a comment may hold every other character, and every other byte" {
+  var characters = "", bytes = List<u8>()
+  for code in 0..=0x10ffff {
+    if code is 0x0a..=0x0d | 0x85 | 0x2028 | 0x2029 { continue }
+    if Char.of(u32(code)) is some(character) { characters.push_char(character) }
+  }
+
+  for byte in 0..=255 {
+    if byte is not 0x0a..=0x0d { bytes.push(u8(byte)) }
+  }
+
+  expect refusal(concat(["route a b #", characters, bytes, "x"])) == "accepted"
+}
