@@ -22,7 +22,8 @@
 8. A run without lanes that freezes anywhere ends and says so, however many messages are left to
    send.
 9. A run is only cut short by a real gridlock. One that's just slow or crowded sends its whole load.
-10. No carriage return can hide a link, a route, a tree line or a mark from the check.
+10. No carriage return, and no line break in a comment, can hide a link, a route, a tree line or a
+    mark from the check.
 11. Following the printed plan alone, from any point where a message can escape, reaches its
     destination by just the lanes that `run` would use.
 12. Adding the printed tree lines to the end of a file that has none changes neither its `check`
@@ -48,8 +49,12 @@
   file descriptors stops as README.md describes, and doesn't fall back on fewer threads.
 - A name is any word without `#` or control characters, and its case matters.
 - Lines end at line feeds, and are counted by them. A line is refused if a carriage return in it is
-  followed by anything but spaces, tabs or more carriage returns, even in a comment. The first bad
-  line is the one that's reported, and this fault comes before any other on it.
+  followed by anything but spaces, tabs or more carriage returns, even in a comment.
+- A line is also refused if its comment has a vertical tab, a form feed, U+0085, U+2028 or U+2029
+  that's followed by anything but spaces, tabs, carriage returns or more of those five. A comment may
+  hold any other character, and needn't be UTF-8.
+- The first bad line is the one that's reported. On it, a carriage return's fault comes first, then
+  that of a line break in the comment, and then any other.
 - A link comes before the routes that use it. Two nodes have at most one link, a node has none to
   itself, and a capacity is from 1 to 4,294,967,295.
 - A route may repeat another route, visit a node twice or end at its source. It can't pass through

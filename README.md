@@ -23,7 +23,8 @@ runs the result under heavy traffic.
     route c a b
 
 Lines may have Unix or Windows endings. A carriage return with more text after it on its line is
-refused, even in a comment.
+refused, even in a comment. So is a comment with more text after a vertical tab, a form feed, U+0085,
+U+2028 or U+2029, since an editor may show that text as a line of its own.
 
 For the network above, the report includes:
 
@@ -192,7 +193,9 @@ Two more are made when a run ends:
 ### Proved
 
 **The file** (src/network.stet)
-- If a file is accepted, none of its lines has text after a carriage return.
+- If a file is accepted, none of its lines has text after a carriage return. Nor does any comment
+  have visible ASCII, and so a link, a route, a tree line or a mark, after another line break. That
+  other text there is refused too, and that no other comment is, are only tested.
 - Each route is an unbroken path that ends on first reaching its destination.
 - Each tree line's parent and child are joined by a link with no mark.
 

@@ -206,18 +206,60 @@ spec fn is_break_at(line: [u8], at: Size) -> Bool {
     or (line.get(at) == 0xe2 and line.get(at + 1) == 0x80 and line.get(at + 2) is some(0xa8 | 0xa9))
 }
 
-// Whether an editor could show part of the line's comment as a link, a route, a tree line or a
-// mark. Each of those has a keyword, so any visible ASCII after a break counts.
-spec fn has_line_in_comment(line: [u8]) -> Bool {
-  any start in 0..line.size {
-    line[start] == '#' and any at in start..line.size {
-      is_break_at(line, at) and any later in at..line.size { line[later] is '!'..='~' }
-    }
+// Whether an editor could show part of a comment as a link, a route, a tree line or a mark. Each of
+// those has a keyword, so any visible ASCII after a break counts.
+spec fn could_show_a_line(comment: [u8]) -> Bool {
+  any at in 0..comment.size {
+    is_break_at(comment, at) and any later in at..comment.size { comment[later] is '!'..='~' }
   }
 }
 
 // All that may follow a carriage return on its line.
 const line_padding = ascii_set(" \t\r")
+
+// Some editors also end a line at these. A comment needn't be UTF-8, so they're sought as bytes.
+const line_breaks: List<Text> = ["\u{b}", "\u{c}", "\u{85}", "\u{2028}", "\u{2029}"]
+
+fn is_padding_and_breaks(bytes: [u8]) -> Bool {
+  claim if result {
+    every byte in bytes { byte is not '!'..='~' }
+  }
+
+  var at = bytes.skip(0, line_padding)
+  while at < bytes.size {
+    invariant every i in 0..at { bytes[i] is not '!'..='~' }
+
+    found = line_breaks.first_where(each => bytes[at..].starts_with(each)) else return false
+    at = bytes.skip(at + found.size, line_padding)
+  }
+
+  true
+}
+
+const printable_ascii = ascii_set_where(byte => byte is ' '..='~')
+
+fn has_text_after_break(comment: [u8]) -> Bool {
+  claim result or every at in 0..comment.size {
+    if is_break_at(comment, at) and comment[at] is not ('\n' | '\r') {
+      every later in at..comment.size { comment[later] is not '!'..='~' }
+    }
+  }
+
+  // Most comments are plain ASCII, which one pass clears.
+  start = comment.skip(0, printable_ascii)
+  if start == comment.size { return false }
+
+  rest = comment[start..]
+  prove every at in 0..comment.size {
+    if is_break_at(comment, at) and comment[at] is not ('\n' | '\r') {
+      any each in line_breaks { appears_at(rest, each, at - start) }
+    }
+  }
+
+  line_breaks.any(
+    each => rest.find_bytes(each) is some(at) and not is_padding_and_breaks(rest[at..])
+  )
+}
 
 const line_forms: Str =
   "`link NODE NODE [CAPACITY]`, `route NODE NODE...`, `tree PARENT CHILD` or `nolane NODE NODE`"
@@ -230,7 +272,9 @@ pub fn parse(input: [u8]) -> Network {
 
   // Nor does any line break in a comment.
   claim if succeeds {
-    every line in input.split('\n').remaining() { not has_line_in_comment(line) }
+    every line in input.split('\n').remaining() {
+      if line.cut('#').1 is some(comment) { not could_show_a_line(comment) }
+    }
   }
 
   var builder = Builder {}, line = 0
@@ -240,7 +284,15 @@ pub fn parse(input: [u8]) -> Network {
       fail invalid(line, "a carriage return has more text after it. End each line with a line feed")
     }
 
-    text = bytes.cut('#').0.utf8() else fail invalid(line, "it isn't UTF-8")
+    (content, comment) = bytes.cut('#')
+    if comment is some(remark) and has_text_after_break(remark) {
+      fail invalid(
+        line,
+        "a line break in a comment has more text after it. End each line with a line feed",
+      )
+    }
+
+    text = content.utf8() else fail invalid(line, "it isn't UTF-8")
     words = text.trim_prefix("\u{feff}").words().list()
     match words {
       [] => {}

@@ -41,6 +41,18 @@ test "text after a carriage return is refused, ahead of any other fault on its l
   expect refusal(line).starts_with("line 3: a carriage return")
 }
 
+test "text after a line break in a comment comes next, ahead of the line's other faults" {
+  content = each("".bytes, "link d d".bytes, "nonsense".bytes, "link a \u{2028}".bytes, [0xff])
+  expect refusal(concat([content, "#\u{c}x"])).starts_with("line 3: a line break")
+  expect refusal(concat([content, "#\u{c}x\ry"])).starts_with("line 3: a carriage return")
+}
+
+test "outside a comment, a line break is a space or a control character" {
+  expect refusal("route a\u{c}b\u{c}# a remark") == "accepted"
+  expect refusal("link a c{each("\u{85}", "\u{2028}", "\u{2029}")}d # a remark")
+    == "line 3: a name has a control character"
+}
+
 test "a capacity out of range is refused" {
   slots = each("0", "-1", "1.5", "c", "4294967296", "99999999999999999999")
   expect refusal("link a c {slots}")
