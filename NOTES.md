@@ -26,13 +26,14 @@
     mark from the check.
 11. Following the printed plan alone, from any point where a message can escape, reaches its
     destination by just the lanes that `run` would use.
-12. Adding the printed tree lines to the end of a file that has none changes neither its `check`
-    report nor its plan.
+12. Adding the printed tree lines below the last line of a file that has none changes neither its
+    `check` report nor its plan.
 13. No tree that's accepted lets a run with lanes freeze, or adds a lane that no message could use.
 14. No lane and no tree edge ever lies on a marked link, in `check`, `run` or `plan`.
 15. Files without marks keep their reports, their plans and their speed.
 16. A run without lanes on a network with a dangerous cycle never ends without a gridlock or the
     warning that another may freeze, unless the tool itself fails. No other run gives that warning.
+17. Each command in README.md that adds lines to a file works whether or not it ends in a line feed.
 
 ## Other rules that a user would notice
 

@@ -26,6 +26,10 @@ Lines may have Unix or Windows endings. A carriage return with more text after i
 refused, even in a comment. So is a comment with more text after a vertical tab, a form feed, U+0085,
 U+2028 or U+2029, since an editor may show that text as a line of its own.
 
+A file needn't end in a line feed. But if it doesn't, any line that you add to its end, be it a link,
+a route, a tree line or a mark, is joined to its last line. If that one has a comment, the new line
+becomes part of it, and is lost with no warning. So add a line feed first, as the commands below do.
+
 For the network above, the report includes:
 
     Dangerous cycles: in 1 group of buffers
@@ -108,11 +112,9 @@ file has any tree line, its trees are the only ones, and are never extended or c
 To keep the tool's tree, or to improve it, print it, edit it and check it again:
 
     tmp/gridlock plan examples/ring.net | grep '^tree ' > tmp/ring.tree
-    cat examples/ring.net tmp/ring.tree | tmp/gridlock check -    # the same report as before
+    echo | cat examples/ring.net - tmp/ring.tree | tmp/gridlock check -  # the same report as before
     $EDITOR tmp/ring.tree                 # change `tree east south` to `tree west south`
-    cat examples/ring.net tmp/ring.tree | tmp/gridlock check -    # other lanes, and another detour
-
-The network's file has to end in a line feed, or `cat` joins its last line to the first tree line.
+    echo | cat examples/ring.net - tmp/ring.tree | tmp/gridlock check -  # other lanes and detours
 
 - A tree line is refused if no link above it joins the two, if CHILD already has a parent, or if it
   closes a loop of tree lines.
@@ -125,7 +127,7 @@ A line `nolane A B` marks the link between A and B, which then gets no lane in e
 own buffers and the routes over it stay as they are, and marks aren't listed in the report or the
 plan. The line may name the ends in either order, come before or after the routes, and be repeated.
 
-    echo 'nolane north east' | cat examples/ring.net - | tmp/gridlock plan -
+    printf '\nnolane north east\n' | cat examples/ring.net - | tmp/gridlock plan -
 
 The tool's own trees keep off marked links, and are still rooted near their middle. A message on a
 dangerous route has to be able to escape even where its route goes on over a marked link, so the
@@ -274,6 +276,8 @@ Two more are made when a run ends:
   line by line from every point where a message can escape. Adding the printed tree lines to a file
   that has none is tested to change neither its report nor its plan.
 - **The report,** with its figures for detours and buffer use, and the exit codes.
+- **This page's commands** for adding tree lines and marks, on files with and without a final line
+  feed.
 - **Size and speed.** The built program runs traffic on up to 100,000 nodes, and checks networks of
   several shapes with 200,000, in about a second each. It's as quick to check and plan chosen trees
   of that size, from a star to a single path, and to go round 200,000 marked links.
