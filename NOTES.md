@@ -2,10 +2,7 @@
 
 ## Open questions about the spec
 
-- What should happen if a dangerous route is forwarded over a marked link, and no unmarked links at
-  all lead round it, as when it's the only link to the route's destination? A lane there would break
-  rule 14, and going without one would break rule 2. For now the file is refused, by every command,
-  as it is when its own trees don't serve a route.
+None.
 
 ## Rules that must always hold
 
@@ -45,7 +42,8 @@
   and may be called free of cycles. Only the count of routes shows it.
 - A detour has no limit beyond the one that README.md gives, since a file may give any tree, and the
   tool's own is only chosen to be shallow. On a ladder of 256 nodes, that one turns a route's one
-  hop into 129.
+  hop into 129. The owner has settled that the tool's own trees stay as they are: a long detour, on
+  a ladder or round a mark, is for tree lines to shorten.
 - Each node gets a thread by default, up to 256, however few cores there are. A run that's out of
   file descriptors stops as README.md describes, and doesn't fall back on fewer threads.
 - A name is any word without `#` or control characters, and its case matters.
@@ -73,8 +71,11 @@
 - The tool's trees only take other links than those that forward dangerous routes where marks cut
   those apart. They may then take any unmarked link, even one that's on no route, but none that
   they could do without. Links near the marks come first, though the way isn't always the shortest.
-- A route with no way round a marked link is only refused if the file has no other fault. The
-  refusal names the first such route's line, and not the mark's.
+- A dangerous route that's forwarded over a marked link with no way round is refused by every
+  command, even on its last hop. The owner has settled this: a lane there would break rule 14, and
+  going without one would break rule 2.
+- Such a route is only refused if the file has no other fault. The refusal names the first such
+  route's line, and not the mark's.
 - The report counts only the trees that have a lane.
 - A message is accepted when it enters its route's first buffer. Until then it holds no slot, and
   isn't offered an escape. A destination always takes what arrives.

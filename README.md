@@ -107,7 +107,8 @@ shortened.
 
 A line `tree PARENT CHILD` hangs CHILD below PARENT, and a node with children and no parent is a
 root. There may be several trees, in any order, over any links, even those that no route takes. If a
-file has any tree line, its trees are the only ones, and are never extended or changed.
+file has any tree line, its trees are the only ones, and are never extended or changed. That's the
+way to shorten a long detour that the tool's own tree makes, as on a ladder or round a mark.
 
 To keep the tool's tree, or to improve it, print it, edit it and check it again:
 
@@ -136,8 +137,11 @@ trees go round it, by links that no route takes if need be.
 - A mark is refused if no link above it joins the two.
 - A link can't have both a mark and a tree line, and the later of the two lines is refused.
 - If a dangerous route is forwarded over a marked link, and no unmarked links lead round that link,
-  the first such route is refused, even under `--no-escape`. Remove a mark, or add a link. A route's
-  first hop needs no way round.
+  the first such route is refused, even under `--no-escape`, and even if that's its last hop. Remove
+  a mark, or add a link. A route's first hop needs no way round.
+- If nothing is forwarded beyond that link, the route can instead be written as ending just before
+  it, since a destination always takes what arrives. So with `nolane c log`, write `route a b c` for
+  `route a b c log`. The shorter route still can't pass through its own destination.
 
 ## How it works
 

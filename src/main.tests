@@ -428,6 +428,14 @@ test "plan prints nothing if there are no lanes" with scenarios {
   })
 }
 
+test "a mark that's joined to a comment is part of it" with scenarios {
+  with_tool(() => {
+    unmarked = run_command("plan triangle")
+    expect unmarked.exit_code == 0 and unmarked.stdout.contains("lane a c down 2 2\n")
+    expect run_command("plan -", input: samples.triangle + "# endnolane c a\n") == unmarked
+  })
+}
+
 test "every command refuses a bad mark, or a tree line on a marked link" with scenarios {
   command = each("check -", "plan -", "run -", "run - --no-escape")
   (input, problem) = each<(Text, Str)>(
@@ -656,6 +664,18 @@ test "every command refuses marks that leave a message no way to escape" with sc
   with_tool(() => {
     expect run_command(command, input: samples.triangle + marks)
       == CommandResult { exit_code: 2, stderr: "gridlock: {problem}\n" }
+  })
+}
+
+test "a marked last hop with no way round is refused, unless the route ends before it"
+    with scenarios {
+  with_tool(() => {
+    rest = "link a b\nlink b c\nlink c a\nlink c log\nnolane c log\nroute b c a\nroute c a b\n"
+    expect run_command("check -", input: rest + "route a b c log\n")
+      == CommandResult { exit_code: 2, stderr: "gridlock: {cut_off(8, "c->log")}\n" }
+
+    shortened = run_command("check -", input: rest + "route a b c\n")
+    expect shortened.exit_code == 1 and shortened.stdout.contains("for 3 of 3 routes\n")
   })
 }
 
