@@ -356,7 +356,6 @@ pub fn Escapes.new(network: Network, is_dangerous: [Bool]) -> Escapes {
 
     for i, point in same_destination {
       invariant escapes.forest == trees and are_reached(escapes, reached)
-      invariant shortcuts.are_for(escapes)
       invariant every lane in escapes.lanes { is_needed(trees, lane, network, is_dangerous) }
       invariant every done in same_destination[..i] { escapes.serves(done.at, destination) }
 

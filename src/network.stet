@@ -250,6 +250,8 @@ fn has_text_after_break(comment: [u8]) -> Bool {
   if start == comment.size { return false }
 
   rest = comment[start..]
+
+  // No line break was skipped, and each of the five is in the list.
   prove every at in 0..comment.size {
     if is_break_at(comment, at) and comment[at] is not ('\n' | '\r') {
       any each in line_breaks { appears_at(rest, each, at - start) }

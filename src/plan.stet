@@ -230,10 +230,10 @@ pub proof fn has_a_step(plan: Plan, held: Buffer, message: Message) {
   claim plan.has(held)
   claim plan.step(held, message) returns _
 
-  // Wherever it may take a lane, it's in the same tree as its destination.
   route = plan.network.routes[message.route]
   at = plan.channel(held).to
   if at != route.destination and (held is :escape(_) or plan.is_dangerous[message.route]) {
+    // Wherever it may take a lane, it's in the same tree as its destination.
     forest.has_next_lane(plan.escapes.forest, at, route.destination)
   }
 }
