@@ -50,8 +50,8 @@ None.
 - Lines end at line feeds, and are counted by them. A line is refused if a carriage return in it is
   followed by anything but spaces, tabs or more carriage returns, even in a comment.
 - A line is also refused if its comment has a vertical tab, a form feed, U+0085, U+2028 or U+2029
-  that's followed by anything but spaces, tabs, carriage returns or more of those five. A comment may
-  hold any other character, and needn't be UTF-8.
+  that's followed by anything but spaces, tabs, carriage returns or more of those five. A comment
+  may hold any other character, and needn't be UTF-8.
 - The first bad line is the one that's reported. On it, a carriage return's fault comes first, then
   that of a line break in the comment, and then any other.
 - A link comes before the routes that use it. Two nodes have at most one link, a node has none to

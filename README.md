@@ -23,12 +23,13 @@ runs the result under heavy traffic.
     route c a b
 
 Lines may have Unix or Windows endings. A carriage return with more text after it on its line is
-refused, even in a comment. So is a comment with more text after a vertical tab, a form feed, U+0085,
-U+2028 or U+2029, since an editor may show that text as a line of its own.
+refused, even in a comment. So is a comment with more text after a vertical tab, a form feed,
+U+0085, U+2028 or U+2029, since an editor may show that text as a line of its own.
 
-A file needn't end in a line feed. But if it doesn't, any line that you add to its end, be it a link,
-a route, a tree line or a mark, is joined to its last line. If that one has a comment, the new line
-becomes part of it, and is lost with no warning. So add a line feed first, as the commands below do.
+A file needn't end in a line feed. But if it doesn't, any line that you add to its end, whether a
+link, a route, a tree line or a mark, is joined to its last line. If that one has a comment, the new
+line becomes part of it, and is lost with no warning. So add a line feed first, as the commands
+below do.
 
 For the network above, the report includes:
 
@@ -260,8 +261,8 @@ Two more are made when a run ends:
   other arrival, as many messages in all as were asked for, and empty buffers. That each route sends
   its own share is only tested.
 - A run only ends in gridlock under `--no-escape`, and with messages still in its buffers.
-- If a run under `--no-escape` succeeds on a network with a cycle, the last thing that it prints is
-  the warning that another run may freeze. That no other run prints it is only tested.
+- If a run under `--no-escape` succeeds on a network with a cycle, it ends by printing that another
+  run without lanes may freeze. That no other run prints this is only tested.
 
 ### Only tested
 

@@ -34,7 +34,8 @@ sed -n '/nolane north east/,$p' expected > marked
 grep -q '^lane ' marked
 if grep -E '^lane (north east|east north) ' marked; then echo "the mark was lost"; exit 1; fi
 
-for ending in '' ' ' '\r' '\r\n' ' # end' '\n# end' '\n# end\r' '\n# end\f' '\n# \0351' '\n# end\n'; do
+for ending in '' ' ' '\r' '\r\n' ' # end' '\n# end' '\n# end\r' '\n# end\f' '\n# \0351' '\n# end\n'
+do
   run_commands "$ending" > out
   cmp -s expected out && continue
   printf "The output changes if the file ends in '%s':\n" "$ending"
