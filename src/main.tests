@@ -71,6 +71,68 @@ test "check exits with 1 only if there's a cycle" with scenarios {
   })
 }
 
+test "one route alone can make a cycle, and get lanes that are no detour" with scenarios {
+  with_tool(() => {
+    stdout = """
+      Network: 3 nodes, 4 buffers with 4 slots, 1 route
+
+      Dependencies: 3
+        a->b  waits on  b->a  (route on line 3)  in a cycle
+        a->b  waits on  b->c  (route on line 3)
+        b->a  waits on  a->b  (route on line 3)  in a cycle
+
+      Dangerous cycles: in 1 group of buffers
+        A cycle of 2, among 2 that wait on each other:
+          a->b  waits on  b->a  (route on line 3)
+          b->a  waits on  a->b  (route on line 3)
+
+      Escape lanes: 2, on 1 spanning tree, for 1 of 1 route
+        b->c  down
+        a->b  up
+        Added space: 2 slots (+50.0%)
+
+      Detours: none
+
+      """
+    expect run_command("check -", input: "link a b\nlink b c\nroute a b a b c\n")
+      == CommandResult { exit_code: 1, stdout }
+  })
+}
+
+test "a list of 13 shows its first 12, and says that one is left out" with scenarios {
+  with_tool(() => {
+    stops = "a b c d e f g h i j k l m n o"
+    names = stops.words().list()
+    links = List.filled_by(14, i => "link {names[i]} {names[i + 1]}\n").join("")
+    stdout = """
+      Network: 15 nodes, 28 buffers with 28 slots, 1 route
+
+      Dependencies: 13
+        a->b  waits on  b->c  (route on line 15)
+        b->c  waits on  c->d  (route on line 15)
+        c->d  waits on  d->e  (route on line 15)
+        d->e  waits on  e->f  (route on line 15)
+        e->f  waits on  f->g  (route on line 15)
+        f->g  waits on  g->h  (route on line 15)
+        g->h  waits on  h->i  (route on line 15)
+        h->i  waits on  i->j  (route on line 15)
+        i->j  waits on  j->k  (route on line 15)
+        j->k  waits on  k->l  (route on line 15)
+        k->l  waits on  l->m  (route on line 15)
+        l->m  waits on  m->n  (route on line 15)
+        ... and 1 more wait (--all lists them)
+
+      Dangerous cycles: none
+
+      Escape lanes: none needed
+
+      Detours: none
+
+      """
+    expect run_command("check -", input: "{links}route {stops}\n") == CommandResult { stdout }
+  })
+}
+
 test "long lists are shortened, unless --all is given" with scenarios {
   with_tool(() => {
     brief = run_command("check -", input: samples.ring(13, 2)).stdout
@@ -90,6 +152,45 @@ test "bad input exits with 2" with scenarios {
     expect run_command("plan x") == run_command("check x")
     expect run_command("check -", input: "link a a")
       == CommandResult { exit_code: 2, stderr: "gridlock: line 1: a can't be linked to itself\n" }
+  })
+}
+
+test "every command refuses a bad capacity, a bad route or a file with no routes" with scenarios {
+  command = each("check -", "plan -", "run -", "run - --no-escape")
+  (input, problem) = each(
+    (
+      "link a b\nlink b c 4294967296\nroute a b c\n",
+      "line 2: a capacity has to be a whole number from 1 to 4294967295",
+    ),
+    (
+      "link a b\nlink b c\nroute a b c b\n",
+      "line 3: the route passes through its own destination, b",
+    ),
+    ("link a b\ntree a b\n# route a b\n", "there are no routes"),
+  )
+  with_tool(() => {
+    expect run_command(command, input: input)
+      == CommandResult { exit_code: 2, stderr: "gridlock: {problem}\n" }
+  })
+}
+
+test "any line may begin with a byte-order mark, and a name's case matters" with scenarios {
+  with_tool(() => {
+    input = "\u{feff}link a A 4294967295\n\u{feff}link A b\nroute a A b\n"
+    stdout = """
+      Network: 3 nodes, 4 buffers with 8,589,934,592 slots, 1 route
+
+      Dependencies: 1
+        a->A  waits on  A->b  (route on line 3)
+
+      Dangerous cycles: none
+
+      Escape lanes: none needed
+
+      Detours: none
+
+      """
+    expect run_command("check -", input: input) == CommandResult { stdout }
   })
 }
 
@@ -251,10 +352,11 @@ test "a freeze is reported while another route still has messages to send" with 
 }
 
 test "counts out of range are refused" with scenarios {
-  option = each("--messages 0", "--threads 0", "--threads 257")
+  (option, count) = each(("--messages", 0), ("--threads", 0), ("--threads", 257))
+  file = each("chain", "-")
   with_tool(() => {
-    refused = run_command("run chain {option}")
-    expect refused.exit_code == 2 and refused.stdout == ""
+    refused = run_command("run {file} {option} {count}", input: samples.triangle)
+    expect refused.exit_code == 2 and refused.stdout == "" and refused.stderr.contains(option)
   })
 }
 
@@ -646,6 +748,37 @@ test "where marks cut the dangerous links apart, the tree goes round by others" 
 
     drained = run_command("run - --messages 20 --all", input: input)
     expect drained.exit_code == 0 and drained.stdout.contains("x->y (escape)")
+  })
+}
+
+test "a way round leaves out a spare link that branches off it" with scenarios {
+  with_tool(() => {
+    input =
+      samples.triangle + "link a x\nlink x y\nlink y c\nlink x spare\nnolane b a\nnolane c a\n"
+    stdout = """
+      tree y c
+      tree c b
+      tree y x
+      tree x a
+      node y 0
+      node c 1
+      node b 2
+      node x 3
+      node a 4
+      lane y c down 1 2
+      lane y x down 3 4
+      lane c b down 2 2
+      lane c y up
+      lane b c up
+      lane x a down 4 4
+      lane x y up
+      lane a x up
+      escape 4 a c
+      escape 5 b a
+      escape 6 c b
+
+      """
+    expect run_command("plan -", input: input) == CommandResult { stdout }
   })
 }
 
