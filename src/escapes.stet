@@ -7,7 +7,7 @@ part proofs/escapes
 
 import ./bridges
 import ./forest { Direction, Forest, Lane }
-import ./network { Capacity, Channel, Network, Node, Route, invalid }
+import ./network { Capacity, Channel, Link, Network, Node, Route, invalid }
 
 pub const lane_capacity: Capacity = 1
 
@@ -218,17 +218,17 @@ fn escape_points(network: Network, is_dangerous: [Bool]) -> Map<Node, List<Escap
 }
 
 // The links over which dangerous routes are forwarded.
-fn dangerous_links(network: Network, is_dangerous: [Bool]) -> List<(Int, Int)> {
+fn dangerous_links(network: Network, is_dangerous: [Bool]) -> List<Link> {
   claim every (from, to) in result { network.are_linked(from, to) }
 
-  var is_used = List.filled(network.channels.size, false), links = List<(Int, Int)>()
+  var is_used = List.filled(network.channels.size, false), links = List<Link>()
   for id, route in network.routes {
     if not is_dangerous[id] { continue }
     for channel in route.hops[1..] { is_used[channel] = true }
   }
 
   for id, channel in network.channels {
-    if is_used[id] { links.push((Int(channel.from), Int(channel.to))) }
+    if is_used[id] { links.push((channel.from, channel.to)) }
   }
 
   links
@@ -247,10 +247,10 @@ fn check_route(network: Network, route: Route, forest: Forest) {
   }
 }
 
-fn unmarked(network: Network, links: [(Int, Int)]) -> List<(Int, Int)> {
+fn unmarked(network: Network, links: [Link]) -> List<Link> {
   claim every (a, b) in result { links.has((a, b)) and network.allows_lanes(a, b) }
 
-  links.filter(((a, b)) => not network.is_marked(Node(a), Node(b)))
+  links.filter(((a, b)) => not network.is_marked(a, b))
 }
 
 // Refuses a dangerous route that's forwarded over a marked link whose ends no tree could join.
@@ -274,11 +274,11 @@ fn own_trees(network: Network, is_dangerous: [Bool]) -> Forest {
   used = dangerous_links(network, is_dangerous)
   kept = unmarked(network, used)
   pieces = Forest.spanning(node_count, kept)
-  gaps = used.filter(((a, b)) => not pieces.are_joined(Node(a), Node(b)))
+  gaps = used.filter(((a, b)) => not pieces.are_joined(a, b))
   if gaps.is_empty() { return pieces }
 
   // Messages have to escape across these marked links too, so the trees go round them.
-  links = network.channels.map(channel => (Int(channel.from), Int(channel.to)))
+  links = network.channels.map(channel => (channel.from, channel.to))
   added = bridges.across(node_count, gaps, kept, unmarked(network, links))
   forest = Forest.spanning(node_count, kept + added)
   for id, route in network.routes {

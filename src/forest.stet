@@ -3,7 +3,7 @@
 part proofs/forest
 
 import graph { Graph }
-import ./network { Node }
+import ./network { Link, Node }
 
 // Four rounds are enough to find the corners of a mesh, and so its middle.
 const root_search_rounds = 4
@@ -367,15 +367,16 @@ fn Forest.grow(parents: [Node?], take roots: List<Node>) -> Forest {
 }
 
 // Makes a tree for each group of nodes that these two-way links connect.
-pub fn Forest.spanning(node_count: Size, links: [(Int, Int)]) -> Forest {
+pub fn Forest.spanning(node_count: Size, links: [Link]) -> Forest {
   claim result.node_count() == node_count
   claim every lane: Lane {
     if result.has_edge(lane) {
-      links.has((Int(lane.from), Int(lane.to))) or links.has((Int(lane.to), Int(lane.from)))
+      links.has((lane.from, lane.to)) or links.has((lane.to, lane.from))
     }
   }
 
-  both_ways = Graph.from_edges(node_count, links + links.map(((a, b)) => (b, a))) else {
+  edges = links.map(((a, b)) => (Int(a), Int(b))) + links.map(((a, b)) => (Int(b), Int(a)))
+  both_ways = Graph.from_edges(node_count, edges) else {
     panic("a graph holds at most 2^30 nodes and links")
   }
 

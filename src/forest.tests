@@ -7,10 +7,10 @@ test "a path climbs only as far as it has to" {
 
 test "a mesh is rooted in its middle" {
   side = each(3, 5, 9)
-  var links = List<(Int, Int)>()
+  var links = List<Link>()
   for node in 0..side * side {
-    if node % side > 0 { links.push((node - 1, node)) }
-    if node >= side { links.push((node - side, node)) }
+    if node % side > 0 { links.push((Node(node - 1), Node(node))) }
+    if node >= side { links.push((Node(node - side), Node(node))) }
   }
 
   expect Forest.spanning(side * side, links).roots == [Node(side * side / 2)]
@@ -32,7 +32,7 @@ type FewNodes = Int where 0 <= it < 9
 test "connected nodes have a path over the links, up and then down" (
   pairs: List<(FewNodes, FewNodes)>,
 ) {
-  links = pairs.filter(((a, b)) => a != b).map(((a, b)) => (Int(a), Int(b)))
+  links = pairs.filter(((a, b)) => a != b).map(((a, b)) => (Node(a), Node(b)))
   forest = Forest.spanning(9, links)
   var groups = graph.UnionFind.new()
   for (a, b) in links { _ = groups.union(a, b) }
@@ -40,9 +40,9 @@ test "connected nodes have a path over the links, up and then down" (
   for from in 0..9 {
     for to in 0..9 {
       if groups.find(from) != groups.find(to) { continue }
-      var stops: List<Int> = [from], has_descended = false
+      var stops: List<Node> = [Node(from)], has_descended = false
       for lane in forest.path(Node(from), Node(to)) {
-        (a, b) = (Int(lane.from), Int(lane.to))
+        (a, b) = (lane.from, lane.to)
         expect stops.last() == a and not stops.has(b)
         expect links.has((a, b)) or links.has((b, a))
         expect not (has_descended and lane.direction is :up)
@@ -50,7 +50,7 @@ test "connected nodes have a path over the links, up and then down" (
         stops.push(b)
       }
 
-      expect stops.last() == to
+      expect stops.last() == Node(to)
     }
   }
 }

@@ -9,6 +9,9 @@ pub type Node = u32
 // A position in `Network.channels`.
 pub type ChannelId = u32
 
+// The two ends of a link, in either order.
+pub type Link = (Node, Node)
+
 // How many messages a buffer has slots for.
 pub type Capacity = u32 where it >= 1
 
@@ -22,7 +25,7 @@ pub type Network {
   pub readonly channels: List<Channel> = [],
   pub readonly routes: List<Route> = [],
   pub readonly parents: List<Node?> = [],  // What each node hangs below, if a tree line says so.
-  pub readonly marks: Set<(Node, Node)> = Set(),  // The ends of each `nolane` line, in its order.
+  pub readonly marks: Set<Link> = Set(),   // The ends of each `nolane` line, in its order.
 }
   claim every channel in @channels { channel.from < @names.size and channel.to < @names.size }
   claim every route in @routes { is_path(@channels, route) }
@@ -155,7 +158,7 @@ fn Builder.add_route(edit self, stops: [Str], line: Int) {
   @network.routes.push(Route { hops, destination, line })
 }
 
-fn Builder.link_ends(self, first: Str, second: Str, line: Int) -> (Node, Node) {
+fn Builder.link_ends(self, first: Str, second: Str, line: Int) -> Link {
   ends = (@linked_node(first, line), @linked_node(second, line))
   if not @channels.has(ends) {
     fail invalid(line, "no link above this line joins {first} and {second}")
