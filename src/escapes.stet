@@ -1,13 +1,10 @@
-// Chooses which escape lanes to add, and measures the detours that they make.
-//
-// Three things keep the added space small. Unless the file gives its own, the trees span only the
-// unmarked links over which dangerous routes are forwarded, and any that are needed to get round
-// the marked ones. A lane is added only if some message could use it, and each has one slot.
+// Adds escape lanes to the trees, and measures the detours that they make. To keep the added space
+// small, a lane is added only if some message could use it, and each has one slot.
 part proofs/escapes
 
-import ./bridges
 import ./forest { Direction, Forest, Lane }
-import ./network { Capacity, Channel, Link, Network, Node, Route, invalid }
+import ./network { Capacity, Network, Node, Route }
+import ./trees
 
 pub const lane_capacity: Capacity = 1
 
@@ -80,22 +77,6 @@ spec fn is_escape_point(
     is_dangerous.get(id) == true
       and route.destination == destination
       and any hop in 1..route.hops.size { network.channels.get(route.hops[hop])?.from == at }
-  }
-}
-
-// Whether each edge is a tree line with the same parent and child, if the file has any such lines.
-pub spec fn keeps_to_tree_lines(forest: Forest, network: Network) -> Bool {
-  network.parents.all(parent => parent is none) or every lane: Lane {
-    if forest.has_edge(lane) {
-      network.parents.get(lane.lower()) == some(some(lane.upper()))
-    }
-  }
-}
-
-// Whether no edge lies on a marked link, even one that gets no lane.
-pub spec fn keeps_off_marks(forest: Forest, network: Network) -> Bool {
-  every lane: Lane {
-    if forest.has_edge(lane) { network.allows_lanes(lane.from, lane.to) }
   }
 }
 
@@ -217,100 +198,6 @@ fn escape_points(network: Network, is_dangerous: [Bool]) -> Map<Node, List<Escap
   points
 }
 
-// The links over which dangerous routes are forwarded.
-fn dangerous_links(network: Network, is_dangerous: [Bool]) -> List<Link> {
-  claim every (from, to) in result { network.are_linked(from, to) }
-
-  var is_used = List.filled(network.channels.size, false), links = List<Link>()
-  for id, route in network.routes {
-    if not is_dangerous[id] { continue }
-    for channel in route.hops[1..] { is_used[channel] = true }
-  }
-
-  for id, channel in network.channels {
-    if is_used[id] { links.push((channel.from, channel.to)) }
-  }
-
-  links
-}
-
-// Refuses a dangerous route if a message that escaped from it couldn't reach its destination.
-fn check_route(network: Network, route: Route, forest: Forest) {
-  for hop in route.hops[1..] {
-    at = network.channels[hop].from
-    if forest.are_joined(at, route.destination) { continue }
-    fail invalid(
-      route.line,
-      "{network.names[at]} forwards this dangerous route, "
-        + "but isn't in the same tree as its destination, {network.names[route.destination]}",
-    )
-  }
-}
-
-fn unmarked(network: Network, links: [Link]) -> List<Link> {
-  claim every (a, b) in result { links.has((a, b)) and network.allows_lanes(a, b) }
-
-  links.filter(((a, b)) => not network.is_marked(a, b))
-}
-
-// Refuses a dangerous route that's forwarded over a marked link whose ends no tree could join.
-fn check_marked_hops(network: Network, route: Route, forest: Forest) {
-  for hop in route.hops[1..] {
-    Channel { from, to, .. } = network.channels[hop]
-    if forest.are_joined(from, to) or not network.is_marked(from, to) { continue }
-    fail invalid(
-      route.line,
-      "this dangerous route is forwarded over the marked link {network.channel_name(hop)}, "
-        + "and no unmarked links lead round it",
-    )
-  }
-}
-
-fn own_trees(network: Network, is_dangerous: [Bool]) -> Forest {
-  claim if network.marks.is_empty() or not is_dangerous.has(true) { succeeds }
-  claim if succeeds { is_over_unmarked_links(result, network) }
-
-  node_count = network.names.size
-  used = dangerous_links(network, is_dangerous)
-  kept = unmarked(network, used)
-  pieces = Forest.spanning(node_count, kept)
-  gaps = used.filter(((a, b)) => not pieces.are_joined(a, b))
-  if gaps.is_empty() { return pieces }
-
-  // Messages have to escape across these marked links too, so the trees go round them.
-  links = network.channels.map(channel => (channel.from, channel.to))
-  added = bridges.across(node_count, gaps, kept, unmarked(network, links))
-  forest = Forest.spanning(node_count, kept + added)
-  for id, route in network.routes {
-    if is_dangerous[id] { check_marked_hops(network, route, forest) }
-  }
-
-  forest
-}
-
-// The trees that will have lanes: those of the file if it has any, and otherwise the tool's own.
-fn choose_trees(network: Network, is_dangerous: [Bool]) -> Forest {
-  claim if not is_dangerous.has(true) { succeeds }
-  claim if not network.has_trees() and network.marks.is_empty() { succeeds }
-  claim if succeeds { is_over_unmarked_links(result, network) }
-  claim if succeeds { keeps_to_tree_lines(result, network) }
-
-  if not network.has_trees() { return own_trees(network, is_dangerous) }
-
-  // Every lane leads toward a dangerous route's destination, and each of those needs a lane.
-  var destinations = List<Node>()
-  for id, route in network.routes {
-    if is_dangerous[id] { destinations.push(route.destination) }
-  }
-
-  forest = Forest.holding(network.parents, destinations)
-  for id, route in network.routes {
-    if is_dangerous[id] { check_route(network, route, forest) }
-  }
-
-  forest
-}
-
 pub fn Escapes.new(network: Network, is_dangerous: [Bool]) -> Escapes {
   require is_dangerous.size == network.routes.size
 
@@ -330,8 +217,8 @@ pub fn Escapes.new(network: Network, is_dangerous: [Bool]) -> Escapes {
 
   // Only a file with tree lines or marks can be refused, and its own trees are never extended.
   claim if not network.has_trees() and network.marks.is_empty() { succeeds }
-  claim if succeeds { keeps_to_tree_lines(result.forest, network) }
-  claim if succeeds { keeps_off_marks(result.forest, network) }
+  claim if succeeds { trees.keeps_to_tree_lines(result.forest, network) }
+  claim if succeeds { trees.keeps_off_marks(result.forest, network) }
 
   claim if succeeds { result.forest.node_count() == network.names.size }
   claim if succeeds {
@@ -340,11 +227,11 @@ pub fn Escapes.new(network: Network, is_dangerous: [Bool]) -> Escapes {
 
   node_count = network.names.size
   var escapes = Escapes {
-    forest: choose_trees(network, is_dangerous),
+    forest: trees.choose(network, is_dangerous),
     positions: List<Size?>.filled(2 * node_count, none),
   }
 
-  spec trees = escapes.forest
+  spec chosen = escapes.forest
   points = escape_points(network, is_dangerous)
   var reached = List.filled_by(node_count, node => Reached { destination: Node(node), hops: 0 })
   nodes = List.filled_by(node_count, node => Node(node))
@@ -355,8 +242,8 @@ pub fn Escapes.new(network: Network, is_dangerous: [Bool]) -> Escapes {
     }
 
     for i, point in same_destination {
-      invariant escapes.forest == trees and are_reached(escapes, reached)
-      invariant every lane in escapes.lanes { is_needed(trees, lane, network, is_dangerous) }
+      invariant escapes.forest == chosen and are_reached(escapes, reached)
+      invariant every lane in escapes.lanes { is_needed(chosen, lane, network, is_dangerous) }
       invariant every done in same_destination[..i] { escapes.serves(done.at, destination) }
 
       if reached[point.at].destination != destination {

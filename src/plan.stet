@@ -4,6 +4,7 @@ import ./dependencies { Dependencies }
 import ./escapes { Escapes }
 import ./forest { Lane }
 import ./network { Channel, ChannelId, Network }
+import ./trees
 
 pub type Buffer = main(ChannelId) | escape(Lane)
 
@@ -48,10 +49,10 @@ pub type Plan {
   claim @escapes.forest.node_count() == @network.names.size
 
   // If the file has tree lines, no tree has an edge that isn't one of them.
-  claim escapes.keeps_to_tree_lines(@escapes.forest, @network)
+  claim trees.keeps_to_tree_lines(@escapes.forest, @network)
 
   // No tree's edge and no lane lies on a marked link.
-  claim escapes.keeps_off_marks(@escapes.forest, @network)
+  claim trees.keeps_off_marks(@escapes.forest, @network)
   claim every lane in @escapes.lanes { @network.allows_lanes(lane.from, lane.to) }
 
 // Fails if the file's own trees or marks leave a dangerous route without a way to its destination.

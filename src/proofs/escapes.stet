@@ -69,11 +69,3 @@ spec fn has_points(
       and is_among(its_points, channel.from)
   }
 }
-
-spec fn is_over_unmarked_links(forest: Forest, network: Network) -> Bool {
-  forest.node_count() == network.names.size and every lane: Lane {
-    if forest.has_edge(lane) {
-      network.are_linked(lane.from, lane.to) and network.allows_lanes(lane.from, lane.to)
-    }
-  }
-}
