@@ -233,6 +233,9 @@ pub fn Escapes.new(network: Network, is_dangerous: [Bool]) -> Escapes {
 
   spec chosen = escapes.forest
   points = escape_points(network, is_dangerous)
+
+  // Each node remembers the last destination that it was connected to, so that routes which share
+  // both cost only one climb. At first that's the node itself, which it reaches with no lanes.
   var reached = List.filled_by(node_count, node => Reached { destination: Node(node), hops: 0 })
   nodes = List.filled_by(node_count, node => Node(node))
   var shortcuts = Shortcuts { up: nodes, down: nodes }

@@ -4,7 +4,7 @@
 // are forwarded, and any that are needed to get round the marked ones. That keeps the lanes few.
 import ./bridges
 import ./forest { Forest, Lane }
-import ./network { Channel, Link, Network, Node, Route, invalid }
+import ./network { Channel, ChannelId, Link, Network, Node, Route, invalid }
 
 // Whether the trees are over this network's nodes, and each edge lies on one of its links.
 spec fn follows_links(forest: Forest, network: Network) -> Bool {
@@ -29,16 +29,47 @@ pub spec fn keeps_off_marks(forest: Forest, network: Network) -> Bool {
   }
 }
 
+// Visits the hops at whose start a message can escape, in the order of the file. Those are all of a
+// dangerous route's hops but the first.
+fn for_each_dangerous_hop<E>(
+  network: Network,
+  is_dangerous: [Bool],
+  visit: fn(Route, ChannelId) fails E,
+) {
+  for id, route in network.routes {
+    if not is_dangerous[id] { continue }
+    for hop in route.hops[1..] { visit(route, hop) }
+  }
+}
+
+// Refuses the route if a message that escaped at the hop's start couldn't reach its destination.
+fn refuse_if_stranded(network: Network, forest: Forest, route: Route, hop: ChannelId) {
+  at = network.channels[hop].from
+  if forest.are_joined(at, route.destination) { return }
+  fail invalid(
+    route.line,
+    "{network.names[at]} forwards this dangerous route, "
+      + "but isn't in the same tree as its destination, {network.names[route.destination]}",
+  )
+}
+
+// Refuses the route if the hop is over a marked link whose ends no tree could join.
+fn refuse_if_no_way_round(network: Network, forest: Forest, route: Route, hop: ChannelId) {
+  Channel { from, to, .. } = network.channels[hop]
+  if forest.are_joined(from, to) or not network.is_marked(from, to) { return }
+  fail invalid(
+    route.line,
+    "this dangerous route is forwarded over the marked link {network.channel_name(hop)}, "
+      + "and no unmarked links lead round it",
+  )
+}
+
 // The links over which dangerous routes are forwarded.
 fn dangerous_links(network: Network, is_dangerous: [Bool]) -> List<Link> {
   claim every (from, to) in result { network.are_linked(from, to) }
 
   var is_used = List.filled(network.channels.size, false), links = List<Link>()
-  for id, route in network.routes {
-    if not is_dangerous[id] { continue }
-    for channel in route.hops[1..] { is_used[channel] = true }
-  }
-
+  for_each_dangerous_hop(network, is_dangerous, (_, hop) => { is_used[hop] = true })
   for id, channel in network.channels {
     if is_used[id] { links.push((channel.from, channel.to)) }
   }
@@ -46,36 +77,10 @@ fn dangerous_links(network: Network, is_dangerous: [Bool]) -> List<Link> {
   links
 }
 
-// Refuses a dangerous route if a message that escaped from it couldn't reach its destination.
-fn check_route(network: Network, route: Route, forest: Forest) {
-  for hop in route.hops[1..] {
-    at = network.channels[hop].from
-    if forest.are_joined(at, route.destination) { continue }
-    fail invalid(
-      route.line,
-      "{network.names[at]} forwards this dangerous route, "
-        + "but isn't in the same tree as its destination, {network.names[route.destination]}",
-    )
-  }
-}
-
 fn unmarked(network: Network, links: [Link]) -> List<Link> {
   claim every (a, b) in result { links.has((a, b)) and network.allows_lanes(a, b) }
 
   links.filter(((a, b)) => not network.is_marked(a, b))
-}
-
-// Refuses a dangerous route that's forwarded over a marked link whose ends no tree could join.
-fn check_marked_hops(network: Network, route: Route, forest: Forest) {
-  for hop in route.hops[1..] {
-    Channel { from, to, .. } = network.channels[hop]
-    if forest.are_joined(from, to) or not network.is_marked(from, to) { continue }
-    fail invalid(
-      route.line,
-      "this dangerous route is forwarded over the marked link {network.channel_name(hop)}, "
-        + "and no unmarked links lead round it",
-    )
-  }
 }
 
 fn own_trees(network: Network, is_dangerous: [Bool]) -> Forest {
@@ -95,9 +100,9 @@ fn own_trees(network: Network, is_dangerous: [Bool]) -> Forest {
   links = network.channels.map(channel => (channel.from, channel.to))
   added = bridges.across(node_count, gaps, kept, unmarked(network, links))
   forest = Forest.spanning(node_count, kept + added)
-  for id, route in network.routes {
-    if is_dangerous[id] { check_marked_hops(network, route, forest) }
-  }
+  for_each_dangerous_hop(network, is_dangerous, (route, hop) => {
+    refuse_if_no_way_round(network, forest, route, hop)
+  })
 
   forest
 }
@@ -121,9 +126,9 @@ pub fn choose(network: Network, is_dangerous: [Bool]) -> Forest {
   }
 
   forest = Forest.holding(network.parents, destinations)
-  for id, route in network.routes {
-    if is_dangerous[id] { check_route(network, route, forest) }
-  }
+  for_each_dangerous_hop(network, is_dangerous, (route, hop) => {
+    refuse_if_stranded(network, forest, route, hop)
+  })
 
   forest
 }
