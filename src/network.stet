@@ -2,6 +2,7 @@
 // follow, any escape trees, and the links that are marked to get no lanes. Each node is one
 // forwarding thread of the program that's being prototyped.
 import graph { UnionFind }
+import ./lines
 
 // A position in `Network.names`.
 pub type Node = u32
@@ -194,111 +195,21 @@ fn Builder.add_mark(edit self, first: Str, second: Str, line: Int) {
   @network.marks.add((a, b))
 }
 
-// Whether an editor that also ends lines at carriage returns would show text on a later line.
-spec fn has_hidden_line(line: [u8]) -> Bool {
-  any at in 0..line.size {
-    line[at] == '\r' and any later in at..line.size { line[later] is not (' ' | '\t' | '\r') }
-  }
-}
-
-// Whether one of the characters at which Unicode ends a line starts here. In UTF-8, they're the
-// bytes from line feed to carriage return, and then U+0085, U+2028 and U+2029.
-spec fn is_break_at(line: [u8], at: Size) -> Bool {
-  line.get(at) is some('\n'..='\r')
-    or (line.get(at) == 0xc2 and line.get(at + 1) == 0x85)
-    or (line.get(at) == 0xe2 and line.get(at + 1) == 0x80 and line.get(at + 2) is some(0xa8 | 0xa9))
-}
-
-// Whether an editor could show part of a comment as a link, a route, a tree line or a mark. Each of
-// those has a keyword, so any visible ASCII after a break counts.
-spec fn could_show_a_line(comment: [u8]) -> Bool {
-  any at in 0..comment.size {
-    is_break_at(comment, at) and any later in at..comment.size { comment[later] is '!'..='~' }
-  }
-}
-
-// All that may follow a carriage return on its line.
-const line_padding = ascii_set(" \t\r")
-
-// Some editors also end a line at these. A comment needn't be UTF-8, so they're sought as bytes.
-const line_breaks: List<Text> = ["\u{b}", "\u{c}", "\u{85}", "\u{2028}", "\u{2029}"]
-
-fn is_padding_and_breaks(bytes: [u8]) -> Bool {
-  claim if result {
-    every byte in bytes { byte is not '!'..='~' }
-  }
-
-  var at = bytes.skip(0, line_padding)
-  while at < bytes.size {
-    invariant every i in 0..at { bytes[i] is not '!'..='~' }
-
-    found = line_breaks.first_where(each => bytes[at..].starts_with(each)) else return false
-    at = bytes.skip(at + found.size, line_padding)
-  }
-
-  true
-}
-
-const printable_ascii = ascii_set_where(byte => byte is ' '..='~')
-
-fn has_text_after_break(comment: [u8]) -> Bool {
-  claim result or every at in 0..comment.size {
-    if is_break_at(comment, at) and comment[at] is not ('\n' | '\r') {
-      every later in at..comment.size { comment[later] is not '!'..='~' }
-    }
-  }
-
-  // Most comments are plain ASCII, which one pass clears.
-  start = comment.skip(0, printable_ascii)
-  if start == comment.size { return false }
-
-  rest = comment[start..]
-
-  // No line break was skipped, and each of the five is in the list.
-  prove every at in 0..comment.size {
-    if is_break_at(comment, at) and comment[at] is not ('\n' | '\r') {
-      any each in line_breaks { appears_at(rest, each, at - start) }
-    }
-  }
-
-  line_breaks.any(
-    each => rest.find_bytes(each) is some(at) and not is_padding_and_breaks(rest[at..])
-  )
-}
-
 const line_forms: Str =
   "`link NODE NODE [CAPACITY]`, `route NODE NODE...`, `tree PARENT CHILD` or `nolane NODE NODE`"
 
 pub fn parse(input: [u8]) -> Network {
-  // No carriage return hides a link, a route, a tree line or a mark.
+  // No carriage return, and no line break in a comment, hides a link, a route, a tree line or a
+  // mark.
   claim if succeeds {
-    every line in input.split('\n').remaining() { not has_hidden_line(line) }
-  }
-
-  // Nor does any line break in a comment.
-  claim if succeeds {
-    every line in input.split('\n').remaining() {
-      if line.cut('#').1 is some(comment) { not could_show_a_line(comment) }
-    }
+    every line in input.split('\n').remaining() { not lines.hides_text(line) }
   }
 
   var builder = Builder {}, line = 0
   for bytes in input.split('\n') {
     line += 1
-    if bytes.find('\r') is some(at) and bytes.skip(at, line_padding) < bytes.size {
-      fail invalid(line, "a carriage return has more text after it. End each line with a line feed")
-    }
-
-    (content, comment) = bytes.cut('#')
-    if comment is some(remark) and has_text_after_break(remark) {
-      fail invalid(
-        line,
-        "a line break in a comment has more text after it. End each line with a line feed",
-      )
-    }
-
-    text = content.utf8() else fail invalid(line, "it isn't UTF-8")
-    words = text.trim_prefix("\u{feff}").words().list()
+    text = lines.content(bytes) catch fault { fail invalid(line, fault.message()) }
+    words = text.words().list()
     match words {
       [] => {}
       ["link", first, second] => builder.add_link(first, second, "1", line)
