@@ -146,7 +146,7 @@ fn World.expect_none_lost(self, plan: Plan, load: Load) {
   stuck = @fifos.sum(fifo => fifo.messages.size)
   audit = @outbox.ledger.audit()
   expect audit.strays == 0 and audit.delivered + stuck == audit.accepted
-  if load.may_escape or not plan.is_dangerous.has(true) { expect stuck == 0 }
+  if load.may_escape or not plan.has_cycle() { expect stuck == 0 }
   if not load.may_escape { expect @outbox.ledger.journeys.escaped == 0 }
 
   // No wake-up was lost, since whatever is left is waiting for a buffer that really is full.

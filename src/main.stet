@@ -63,7 +63,7 @@ fn check(plan: Plan, detail: Detail) -> Verdict {
   }
 
   io.write_stdout(report.analysis(plan, detail) + report.remedy(plan, detail))
-  if plan.is_dangerous.has(true) { :dangerous } else { :safe }
+  if plan.has_cycle() { :dangerous } else { :safe }
 }
 
 fn run(plan: Plan, options: Run, detail: Detail) -> Verdict {
@@ -72,7 +72,7 @@ fn run(plan: Plan, options: Run, detail: Detail) -> Verdict {
     any Ledger.audit(ledger) returned _ { ledger.has_no_strays() and ledger.has_no_losses() }
   }
 
-  claim if succeeds and result is :safe { Outcome.ending returned :drained }
+  claim if succeeds and result is :safe { Outcome.ending returned :drained | :lucky }
   claim if succeeds and result is :dangerous { options.no_escape }
 
   // A network that can freeze is never left with an all-clear as the last word.
@@ -103,11 +103,11 @@ fn run(plan: Plan, options: Run, detail: Detail) -> Verdict {
   io.write_stdout(
     report.traffic_totals(plan, load, outcome, elapsed)
       + report.buffer_use(plan, outcome, detail)
-      + report.conclusion(plan, load, outcome, ending, detail)
+      + report.conclusion(plan, outcome, ending, detail)
   )
 
   match ending {
-    :drained => :safe
+    :drained | :lucky => :safe
     :frozen => :dangerous
     :faulty => :audit_failed
   }

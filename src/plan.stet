@@ -70,6 +70,12 @@ pub fn Plan.new(take network: Network) -> Plan {
   Plan { escapes: Escapes(network, is_dangerous), network, graph, is_dangerous }
 }
 
+pub fn Plan.has_cycle(self) -> Bool {
+  claim result == cycles.has_cycle(@network)
+
+  @is_dangerous.has(true)
+}
+
 // A group of buffers is reported if the routes have a cycle, and only then.
 pub proof fn cycles_are_reported(plan: Plan) {
   claim if plan.graph.tangles() returns tangles {

@@ -1,6 +1,5 @@
 // Turns what was found into text for a person. It decides nothing.
 import unicode { Align }
-import ./cycles
 import ./dependencies { Dependencies, Wait }
 import ./escapes
 import ./forwarder { Load }
@@ -204,22 +203,13 @@ const all_delivered: Str = "\nEvery message reached its destination exactly once
 const cycle_warning: Str =
   "The network still has a dangerous cycle, so another run without lanes may freeze.\n"
 
-pub fn conclusion(
-  plan: Plan,
-  load: Load,
-  outcome: Outcome,
-  ending: Ending,
-  detail: Detail,
-) -> Text {
-  // Getting through a cycle without lanes is a matter of timing, so it's no promise for next time.
-  spec was_lucky = not load.may_escape and cycles.has_cycle(plan.network)
-  claim if ending is :drained {
-    result == if was_lucky { all_delivered + cycle_warning } else { all_delivered }
-  }
+pub fn conclusion(plan: Plan, outcome: Outcome, ending: Ending, detail: Detail) -> Text {
+  claim if ending is :drained { result == all_delivered }
+  claim if ending is :lucky { result == all_delivered + cycle_warning }
 
   match ending {
-    :drained if load.may_escape or not plan.is_dangerous.has(true) => all_delivered
-    :drained => all_delivered + cycle_warning
+    :drained => all_delivered
+    :lucky => all_delivered + cycle_warning
     :frozen => gridlock(plan, outcome, detail)
     :faulty => "\nAUDIT FAILED: messages were lost, repeated, stuck or never sent. This is a bug.\n"
   }

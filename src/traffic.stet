@@ -2,6 +2,7 @@
 // no message can move. If part of the network freezes, the routes stop sending.
 import cores
 import tasks { Notify }
+import ./cycles
 import ./fifo { Fifo }
 import ./forwarder { Alert, Buffers, Forwarder, Load, Outbox }
 import ./ledger { Audit, Journeys, Ledger }
@@ -182,8 +183,11 @@ pub fn run(plan: Plan, load: Load, most_threads: ThreadCount) -> Outcome {
   }
 }
 
-// `faulty` would mean a bug in this program, and not in the network.
-pub type Ending = drained | frozen | faulty
+pub type Ending =
+  | drained
+  | lucky  // It drained through a cycle without lanes, which is no promise for the next run.
+  | frozen
+  | faulty  // This would mean a bug in this program, and not in the network.
 
 pub fn Outcome.stuck_count(self) -> Int { @contents.sum(fifo => fifo.messages.size) }
 
@@ -192,12 +196,17 @@ pub fn Outcome.ending(self, plan: Plan, load: Load) -> Ending {
   spec is_accounted_for = @audit.strays == 0 and @audit.delivered + stuck == @audit.accepted
 
   // A run has drained just when all of its load was accepted and delivered, and nothing else was.
-  claim (result is :drained)
+  claim (result is :drained | :lucky)
     == (@audit.strays == 0
       and @audit.accepted == load.messages_per_route * plan.network.routes.size
       and @audit.delivered == @audit.accepted
       and stuck == 0
       and @gridlock.is_empty())
+
+  // That was luck just when it had a cycle and no lanes.
+  claim if result is :drained | :lucky {
+    (result is :lucky) == (not load.may_escape and cycles.has_cycle(plan.network))
+  }
 
   // The network is only blamed for a gridlock that it had without lanes, and with nothing lost.
   claim (result is :frozen)
@@ -211,5 +220,6 @@ pub fn Outcome.ending(self, plan: Plan, load: Load) -> Ending {
   }
 
   is_all_sent = load.messages_per_route.checked_mul(plan.network.routes.size) == @audit.delivered
-  if is_all_sent and @stuck_count() == 0 { :drained } else { :faulty }
+  if not is_all_sent or @stuck_count() != 0 { return :faulty }
+  if not load.may_escape and plan.has_cycle() { :lucky } else { :drained }
 }

@@ -55,8 +55,10 @@ test "without lanes, a run only freezes in a cycle that was reported" (seed: u32
   plan = Plan(samples.random_network(seed, 10))
   load = Load { messages_per_route: 5, may_escape: false }
   outcome = run(plan, load, max_threads)
-  expect outcome.ending(plan, load) == if outcome.stuck_count() == 0 { :drained } else { :frozen }
   cyclic = plan.graph.waits.filter(wait => plan.graph.is_on_cycle(wait))
+  if_none_stuck: Ending = if cyclic.is_empty() { :drained } else { :lucky }
+  expect outcome.ending(plan, load)
+    == if outcome.stuck_count() == 0 { if_none_stuck } else { :frozen }
   for i, held in outcome.gridlock {
     wanted = outcome.gridlock[(i + 1) % outcome.gridlock.size]
     expect cyclic.any(wait => held == :main(wait.held) and wanted == :main(wait.wanted))
@@ -86,7 +88,7 @@ test "a crowded circle that can't freeze delivers its whole load without lanes" 
   simulate(only: [], () => {
     outcome = run(plan, load, threads)
     expect outcome.audit == Audit { accepted: 1500, delivered: 1500, strays: 0 }
-    expect outcome.ending(plan, load) == :drained
+    expect outcome.ending(plan, load) == :lucky
   })
 }
 
