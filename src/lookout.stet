@@ -2,6 +2,7 @@
 // circle's own threads may be asleep, so those that are at work take turns to look for it.
 import ./cycles
 import ./forwarder { Buffers, Load }
+import ./network { ChannelId }
 import ./plan { Plan }
 
 // A look holds up all threads while it reads each watched buffer, so it's only due after this much
@@ -12,8 +13,8 @@ const alerts_per_watched_buffer = 16
 // A thread only takes the rota's lock after this many alerts.
 const alerts_per_report = 64
 
-// The numbers of the buffers that could freeze. With lanes or without a cycle, there are none.
-pub fn buffers_to_watch(plan: Plan, load: Load) -> List<Int> {
+// The buffers that could freeze. With lanes or without a cycle there are none, so no lane is one.
+pub fn buffers_to_watch(plan: Plan, load: Load) -> List<ChannelId> {
   claim if load.may_escape or not cycles.has_cycle(plan.network) { result.is_empty() }
   claim every wait in plan.graph.waits {
     if not load.may_escape and plan.graph.is_on_cycle(wait) { result.has(wait.held) }
@@ -21,24 +22,27 @@ pub fn buffers_to_watch(plan: Plan, load: Load) -> List<Int> {
 
   if load.may_escape { return [] }
   cyclic = plan.graph.waits.filter(wait => plan.graph.is_on_cycle(wait))
-  var numbers = cyclic.map(wait => Int(wait.held))
-  numbers.dedup()
-  numbers
+  var watched = cyclic.map(wait => wait.held)
+
+  // The graph's waits are sorted by the buffer that's held, so its repeats are side by side. A
+  // repeat that was missed would only slow each look.
+  watched.dedup()
+  watched
 }
 
-spec data Group { buffers: List<Int> }
+spec data Group { buffers: List<ChannelId> }
 
 // Whether there are some buffers in the group, and each waits for one of them.
-spec fn Group.is_trapped(self, waits: Map<Int, Int>) -> Bool {
+spec fn Group.is_trapped(self, waits: Map<ChannelId, ChannelId>) -> Bool {
   not @buffers.is_empty()
     and every held in @buffers { waits.get(held) is some(wanted) and @buffers.has(wanted) }
 }
 
 // Whether following the waits from some buffer leads round in a circle.
-fn has_circle(waits: Map<Int, Int>) -> Bool {
+fn has_circle(waits: Map<ChannelId, ChannelId>) -> Bool {
   claim result == any group: Group { group.is_trapped(waits) }
 
-  var reached_from = Map<Int, Int>()
+  var reached_from = Map<ChannelId, ChannelId>()
   for start, _ in waits {
     invariant every _, from in reached_from { not _rest.has(from) }
     invariant every group: Group {
@@ -48,10 +52,10 @@ fn has_circle(waits: Map<Int, Int>) -> Bool {
     }
 
     var at = start
-    spec var trail = List<Int>()
+    spec var trail = List<ChannelId>()
     spec reached_before = reached_from
     while not reached_from.has(at) and waits.get(at) is some(next) {
-      invariant every held: Int {
+      invariant every held: ChannelId {
         reached_from.get(held) == if trail.has(held) { start } else { reached_before.get(held) }
       }
 
@@ -80,11 +84,11 @@ fn has_circle(waits: Map<Int, Int>) -> Bool {
 }
 
 // Whether this buffer was seen to be jammed, with a first message whose next buffer is `wanted`.
-spec fn was_seen_waiting(plan: Plan, held: Int, wanted: Int) -> Bool {
+spec fn was_seen_waiting(plan: Plan, held: ChannelId, wanted: ChannelId) -> Bool {
   any Buffers.jammed_head(number) returned some(message) {
-    number == held
-      and plan.step(:main(u32(held)), message) is :forward(next, _)
-      and plan.number(next) == wanted
+    number == plan.number(:main(held))
+      and plan.step(:main(held), message) is :forward(next, _)
+      and next == :main(wanted)
   }
 }
 
@@ -93,21 +97,21 @@ spec fn was_seen_waiting(plan: Plan, held: Int, wanted: Int) -> Bool {
 // Being full isn't enough. Partway through a move, a message fills the next buffer while it still
 // heads the last one, and so seems to wait for itself. But a node finishes a move before it tries
 // another, so it's never partway through one into a buffer that's jammed.
-fn read_waits(plan: Plan, watched: [Int]) -> Map<Int, Int> {
+fn read_waits(plan: Plan, watched: [ChannelId]) -> Map<ChannelId, ChannelId> {
   claim every held, wanted in result { was_seen_waiting(plan, held, wanted) }
 
-  var waits = Map<Int, Int>()
-  for number in watched {
-    message = Buffers.jammed_head(number) else continue
-    :forward(next, _) = plan.step(:main(u32(number)), message) else continue
-    waits[number] = plan.number(next)
+  var waits = Map<ChannelId, ChannelId>()
+  for held in watched {
+    message = Buffers.jammed_head(plan.number(:main(held))) else continue
+    :forward(:main(wanted), _) = plan.step(:main(held), message) else continue
+    waits[held] = wanted
   }
 
   waits
 }
 
 // Whether some circle of these buffers can never move again, in a run without lanes.
-pub fn is_frozen(plan: Plan, watched: [Int]) -> Bool {
+pub fn is_frozen(plan: Plan, watched: [ChannelId]) -> Bool {
   claim any read_waits(_) returned waits {
     result == any group: Group { group.is_trapped(waits) }
   }
@@ -147,7 +151,12 @@ pub fn Rota.raise_alarm(edit self) { @is_alarm_raised = true }
 pub data Lookout { unreported: Int = 0 }
 
 // Counts alerts that the thread has handled. Returns true if it learns of a gridlock.
-pub fn Lookout.reports_gridlock(edit self, plan: Plan, watched: [Int], alert_count: Size) -> Bool {
+pub fn Lookout.reports_gridlock(
+  edit self,
+  plan: Plan,
+  watched: [ChannelId],
+  alert_count: Size,
+) -> Bool {
   claim if result { is_frozen returned true or Watch.report returned :stop }
   claim before Watch.raise_alarm() { is_frozen returned true }
   claim if watched.is_empty() { not result and Watch.report never called }

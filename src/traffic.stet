@@ -7,7 +7,7 @@ import ./fifo { Fifo }
 import ./forwarder { Alert, Buffers, Forwarder, Load, Outbox }
 import ./ledger { Audit, Journeys, Ledger }
 import ./lookout { Lookout, Rota, Watch }
-import ./network { Node }
+import ./network { ChannelId, Node }
 import ./plan { Buffer, Plan }
 import ./switchboard { Envelope, Switchboard }
 
@@ -71,7 +71,7 @@ fn Crew.work(
   plan: Plan,
   whole_load: Load,
   all_forwarders: [Forwarder],
-  watched: [Int],
+  watched: [ChannelId],
 ) -> Ledger {
   // A thread can't count as asleep while it has an alert to send, or the run could end too soon.
   claim before Board.collect(_, _) {
