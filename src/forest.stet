@@ -129,9 +129,12 @@ pub spec fn Forest.may_carry(self, lane: Lane, destination: Node) -> Bool {
   lane.direction is :up or @is_below(destination, lane.to)
 }
 
+// Ranks are made from the nodes' numbers, which are u32s.
+pub const max_rank: Int = u32.max_value()
+
 // A lane only ever waits on one of lower rank. Ranks fall on the way up, and again on the way down.
 pub spec fn Forest.rank(self, lane: Lane) -> Int {
-  claim result <= u32.max_value()
+  claim result <= max_rank
 
   if lane.to >= @places.size { return 0 }
   number = Int(@places[lane.to].number)

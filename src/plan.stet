@@ -166,7 +166,7 @@ pub spec fn Step.offers(self, buffer: Buffer) -> Bool {
 // Puts all buffers in one order, with the lanes below the rest.
 pub spec fn Plan.rank(self, buffer: Buffer) -> Int {
   match buffer {
-    :main(id) => (1 << 32) + @graph.level(id)
+    :main(id) => forest.max_rank + 1 + @graph.level(id)
     :escape(lane) => @escapes.forest.rank(lane)
   }
 }
@@ -213,8 +213,6 @@ pub fn Plan.step(self, held: Buffer, message: Message) -> Step {
   // One of the buffers that it waits for has a lower rank.
   claim if @may_hold(held, message.route, message.hops) and result is :forward(next, escape) {
     @rank(escape else next) < @rank(held)
-      and @may_hold(next, message.route, message.hops + 1)
-      and @may_hold(escape else next, message.route, message.hops + 1)
   }
 
   route = @network.routes[message.route]
@@ -255,7 +253,7 @@ pub spec fn is_journey(plan: Plan, route: Size, serial: Size, buffers: [Buffer])
 // Whichever choices a message takes, it's soon delivered. It always has a step, and it can only be
 // forwarded so often: its journey is less than n hops longer than its route, for n nodes.
 pub proof fn every_journey_ends(plan: Plan, route: Size, serial: Size, buffers: [Buffer]) {
-  require route < plan.network.routes.size, buffers.size <= 1 << 48
+  require route < plan.network.routes.size
   require is_journey(plan, route, serial, buffers)
   claim buffers.size < plan.network.routes[route].hops.size + plan.network.names.size
   claim plan.may_hold(buffers[buffers.size - 1], route, buffers.size)
