@@ -2,9 +2,8 @@ import graph { UnionFind }
 import ./network { Node, Route }
 import ./plan { Message }
 import ./report
-import ./samples
-
-fn plan_of(file: Str) -> Plan { Plan(network.parse(file)) }
+import ./plain
+import ./samples { plan_of }
 
 // A node and all that are above it by the tree lines, up to its root.
 fn ancestry(sample: Network, node: Node) -> List<Node> {
@@ -25,11 +24,8 @@ fn subtree(sample: Network, top: Node) -> List<Node> {
 // A plain version of the plan for a file with tree lines, or of its refusal.
 fn model(sample: Network) -> Text {
   names = sample.names
-  chains = samples.wait_chains(sample)
   var lanes = Set<(Node, Node)>(), used_roots = Set<Node>(), escape_lines = ""
-  for route in sample.routes {
-    later_hops = List.filled_by(route.hops.size - 1, i => i + 1)
-    if not later_hops.any(i => chains[route.hops[i]][route.hops[i - 1]]) { continue }
+  for route in plain.dangerous_routes(sample) {
     stops = route.hops.map(hop => sample.channels[hop].from)
     escape_lines.add("escape {route.line} {names[stops[0]]} {names[route.destination]}\n")
     for at in stops[1..] {
@@ -89,16 +85,13 @@ fn has_mark(file: Str, a: Str, b: Str) -> Bool {
 // without a marked link.
 fn first_cut_off(file: Str) -> Int? {
   sample = network.parse(file)
-  chains = samples.wait_chains(sample)
   var groups = UnionFind.new()
   for link in sample.channels {
     if has_mark(file, sample.names[link.from], sample.names[link.to]) { continue }
     _ = groups.union(link.from, link.to)
   }
 
-  for route in sample.routes {
-    later_hops = List.filled_by(route.hops.size - 1, i => i + 1)
-    if not later_hops.any(i => chains[route.hops[i]][route.hops[i - 1]]) { continue }
+  for route in plain.dangerous_routes(sample) {
     for hop in route.hops[1..] {
       if groups.find(sample.channels[hop].from) != groups.find(route.destination) {
         return route.line

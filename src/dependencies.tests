@@ -1,3 +1,4 @@
+import ./plain
 import ./samples
 
 test "a ring of routes is one cycle, and each wait names its route" {
@@ -12,7 +13,7 @@ test "a ring of routes is one cycle, and each wait names its route" {
 }
 
 test "a ring of links is harmless if the routes don't close it" {
-  open_ring = network.parse(samples.triangle.replace("route c a b", "route c a"))
+  open_ring = network.parse(samples.open_triangle)
   expect Dependencies(open_ring).tangles().is_empty()
 }
 
@@ -23,12 +24,12 @@ test "one route can make a cycle alone" {
 test "waits and cycles agree with a plain search" (seed: u32) {
   sample = samples.random_network(seed, 10)
   dependencies = Dependencies(sample)
-  chains = samples.wait_chains(sample)
+  chains = plain.wait_chains(sample)
   buffers = List.filled_by(sample.channels.size, id => id)
   var expected_tangles = List<(Int, Int)>()
   for a in buffers {
     expect dependencies.waits.filter(wait => wait.held == a).map(wait => Int(wait.wanted))
-      == buffers.filter(b => samples.waits_directly(sample, a, b))
+      == buffers.filter(b => plain.waits_directly(sample, a, b))
     group = buffers.filter(b => chains[a][b] and chains[b][a])
     if group.first() == a { expected_tangles.push((a, group.size)) }
   }

@@ -1,5 +1,6 @@
 import random
 import ./dependencies { Dependencies }
+import ./plain
 import ./samples
 
 fn escapes_for(sample: Network) -> Escapes {
@@ -52,13 +53,10 @@ test "the worst detour in a ring goes all the way back round" {
 
 test "the lanes are exactly those on the paths from routes that are in a cycle" (seed: u32) {
   sample = samples.random_network(seed, 12)
-  chains = samples.wait_chains(sample)
   escapes = escapes_for(sample)
   var needed = Set<Lane>(), extra_hops = List<Int>(), links = Set<(Node, Node)>()
-  for route in sample.routes {
-    later_hops = List.filled_by(route.hops.size - 1, i => i + 1)
-    if not later_hops.any(i => chains[route.hops[i]][route.hops[i - 1]]) { continue }
-    for i in later_hops {
+  for route in plain.dangerous_routes(sample) {
+    for i in 1..route.hops.size {
       path = escapes.forest.path(sample.channels[route.hops[i - 1]].to, route.destination)
       needed.extend(path)
       extra_hops.push(i + path.size - route.hops.size)

@@ -1,11 +1,11 @@
 import random
 import ./ledger { Audit, Journeys }
 import ./lookout
-import ./samples
+import ./samples { plan_of }
 
 // Starts these nodes, and handles every alert in order on one thread.
 fn settle(text: Str, load: Load, senders: [Node]) -> Ledger {
-  plan = Plan(network.parse(text))
+  plan = plan_of(text)
   var nodes = for_plan(plan), outbox = Outbox {}
   for sender in senders { nodes[sender].start(edit outbox) }
   with Buffers = empty_buffers(plan) {
@@ -28,7 +28,7 @@ test "a triangle only drains if its messages may escape" {
 }
 
 test "a node alerts the reader of its message, and the writer that it made room for" {
-  plan = Plan(network.parse("link a b\nroute a b"))
+  plan = plan_of("link a b\nroute a b")
   load = Load { messages_per_route: 2 }
   var nodes = for_plan(plan), outbox = Outbox {}
   with Buffers = empty_buffers(plan) {
@@ -172,7 +172,7 @@ fn World.expect_fair_end(self, plan: Plan, load: Load) -> Bool {
 }
 
 test "a source that's cut short as it waits doesn't hold up the message behind it" {
-  plan = Plan(network.parse("link a b\nlink b c\nroute b c\nroute a b c"))
+  plan = plan_of("link a b\nlink b c\nroute b c\nroute a b c")
   load = Load { messages_per_route: 5, may_escape: false }
   var world = World(plan)
 
@@ -231,7 +231,7 @@ fn World.fingerprint(self, plan: Plan) -> Fingerprint {
 
 // Tries every order of events, and returns whether any of them ends frozen.
 fn can_freeze(text: Str, load: Load) -> Bool {
-  plan = Plan(network.parse(text))
+  plan = plan_of(text)
   var todo: List<World> = [World(plan)], seen = Set<Fingerprint>(), has_frozen = false
   while todo.pop() is some(world) {
     choices = world.choices()

@@ -1,12 +1,11 @@
 import cores
 import ./plan { Message }
-import ./samples
-import ./network
+import ./samples { plan_of }
 
 const no_escape = Load { messages_per_route: 1, may_escape: false }
 
 test "only the buffers of a cycle are watched, and only without lanes" {
-  plan = Plan(network.parse(samples.bypassed_triangle + "link x a\nroute x a b\n"))
+  plan = plan_of(samples.bypassed_triangle + "link x a\nroute x a b\n")
   expect buffers_to_watch(plan, no_escape) == [0, 2, 4]
   expect buffers_to_watch(plan, Load { messages_per_route: 1 }).is_empty()
 }
@@ -22,7 +21,7 @@ fn jam(number: Size) {
 }
 
 test "buffers that take turns to be jammed never look frozen" {
-  plan = Plan(network.parse(there_and_back))
+  plan = plan_of(there_and_back)
   simulate(only: [], () => {
     with Buffers = forwarder.empty_buffers(plan) {
       cores.each(2, thread => {
@@ -40,7 +39,7 @@ test "buffers that take turns to be jammed never look frozen" {
 }
 
 test "every thread learns of a gridlock that one has seen" {
-  plan = Plan(network.parse(there_and_back))
+  plan = plan_of(there_and_back)
   with Buffers = forwarder.empty_buffers(plan), Watch = Rota { interval: 1000 } {
     var busy = Lookout {}, slow = Lookout {}
     jam(0)

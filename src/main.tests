@@ -1,6 +1,7 @@
 // These tests run the real main on a simulated machine.
 import server/scenarios { CommandResult, run_command, write_file }
-import ./samples { cut_off, stranded }
+import ./plain
+import ./samples { cut_off, stranded, triangle_links, triangle_routes }
 
 const chain: Str = "link a b\nlink b c 2 # wide\nroute a b c\nroute c b\n"
 
@@ -11,6 +12,17 @@ fn with_tool(scene: fn()) {
     files: [("triangle", samples.triangle), ("chain", chain)],
     scene,
   )
+}
+
+// Every command refuses this input in these words, whether it's in a file or on standard input.
+fn expect_refusal(input: Str, problem: Str) {
+  command = each("check", "plan", "run", "run --no-escape")
+  with_tool(() => {
+    write_file("bad.net", input)
+    refused = CommandResult { exit_code: 2, stderr: "gridlock: {problem}\n" }
+    expect run_command("{command} bad.net") == refused
+    expect run_command("{command} -", input: input) == refused
+  })
 }
 
 const triangle_report: Str = """
@@ -156,7 +168,6 @@ test "bad input exits with 2" with scenarios {
 }
 
 test "every command refuses a bad capacity, a bad route or a file with no routes" with scenarios {
-  command = each("check -", "plan -", "run -", "run - --no-escape")
   (input, problem) = each(
     (
       "link a b\nlink b c 4294967296\nroute a b c\n",
@@ -168,10 +179,7 @@ test "every command refuses a bad capacity, a bad route or a file with no routes
     ),
     ("link a b\ntree a b\n# route a b\n", "there are no routes"),
   )
-  with_tool(() => {
-    expect run_command(command, input: input)
-      == CommandResult { exit_code: 2, stderr: "gridlock: {problem}\n" }
-  })
+  expect_refusal(input, problem)
 }
 
 test "any line may begin with a byte-order mark, and a name's case matters" with scenarios {
@@ -197,21 +205,16 @@ test "any line may begin with a byte-order mark, and a name's case matters" with
 const stray_return: Str = "a carriage return has more text after it. End each line with a line feed"
 
 test "a carriage return can't hide part of a file" with scenarios {
-  command = each("check -", "check old.net", "run - --no-escape", "run old.net")
   (input, problem) = each(
     (
-      "link a b\nlink b c\nlink c a\nroute a b c\n# the rest\rroute b c a\rroute c a b\n",
+      "{triangle_links}route a b c\n# the rest\rroute b c a\rroute c a b\n",
       "line 5: {stray_return}",
     ),
     ("link a b\rlink b c\rroute a b c\r", "line 1: {stray_return}"),
     ("link a b\nlink b c\nroute a b\rc\n", "line 3: {stray_return}"),
     ("link a b\nlink b b\n# later\rroute a b\n", "line 2: b can't be linked to itself"),
   )
-  with_tool(() => {
-    write_file("old.net", input)
-    expect run_command(command, input: input)
-      == CommandResult { exit_code: 2, stderr: "gridlock: {problem}\n" }
-  })
+  expect_refusal(input, problem)
 }
 
 test "carriage returns at the end of a line are ignored" with scenarios {
@@ -233,24 +236,24 @@ const stray_break: Str =
   "a line break in a comment has more text after it. End each line with a line feed"
 
 test "nor can another line break in a comment" with scenarios {
-  command = each("check -", "check odd.net", "plan -", "run -", "run - --no-escape")
-  links = "link a b\nlink b c\nlink c a\n"
   (input, problem) = each(
     (
-      "{links}route a b c\n# the rest\u{2028}route b c a\u{2028}route c a b\n",
+      "{triangle_links}route a b c\n# the rest\u{2028}route b c a\u{2028}route c a b\n",
       "line 5: {stray_break}",
     ),
     ("{samples.triangle}# theirs\u{85}nolane c a\n", "line 7: {stray_break}"),
-    ("{links}route a b c # first\u{c} \troute b c a\nroute a z\n", "line 4: {stray_break}"),
+    (
+      "{triangle_links}route a b c # first\u{c} \troute b c a\nroute a z\n",
+      "line 4: {stray_break}",
+    ),
     ("link a b\nlink b b # twice\u{2029}route a b\n", "line 2: {stray_break}"),
-    ("{links}route a b c\n# the rest\u{b}route b c a\rroute c a b\n", "line 5: {stray_return}"),
+    (
+      "{triangle_links}route a b c\n# the rest\u{b}route b c a\rroute c a b\n",
+      "line 5: {stray_return}",
+    ),
     ("link a b\nlink b b\n# later\u{b}route a b\n", "line 2: b can't be linked to itself"),
   )
-  with_tool(() => {
-    write_file("odd.net", input)
-    expect run_command(command, input: input)
-      == CommandResult { exit_code: 2, stderr: "gridlock: {problem}\n" }
-  })
+  expect_refusal(input, problem)
 }
 
 test "line breaks at the end of a comment are ignored" with scenarios {
@@ -309,7 +312,7 @@ const warning: Str =
 
 test "a run that gets through a dangerous network without lanes ends in a warning" with scenarios {
   with_tool(() => {
-    input = "link a b 2\nlink b c 2\nlink c a 2\nroute a b c\nroute b c a\nroute c a b\n"
+    input = "link a b 2\nlink b c 2\nlink c a 2\n{triangle_routes}"
     lucky = run_command("run - --no-escape --threads 1 --messages 1000", input: input)
     expect lucky.exit_code == 0 and lucky.stderr == ""
     expect lucky.stdout.ends_with("{all_delivered}{warning}")
@@ -322,7 +325,7 @@ test "only a run without lanes on a network with a cycle warns, and it does unle
   messages: u8,
 ) with scenarios {
   input = samples.random_file(seed, 6)
-  chains = samples.wait_chains(network.parse(input))
+  chains = plain.wait_chains(network.parse(input))
   has_cycle = any id in 0..chains.size { chains[id][id] }
   command = "run - --threads {1 + threads % 3} --messages {1 + messages % 3}"
   with_tool(() => {
@@ -393,7 +396,6 @@ test "run escapes through a node that's on no route, if the file's tree does" wi
 }
 
 test "every command refuses a bad tree line, or trees that strand a message" with scenarios {
-  command = each("check -", "plan -", "run -", "run - --no-escape")
   (trees, problem) = each<(Str, Text)>(
     (
       "tree a b\ntree c a\ntree b c\ntree a z\n",
@@ -406,10 +408,7 @@ test "every command refuses a bad tree line, or trees that strand a message" wit
     ("link c x\nlink x y\ntree a b\ntree a c\ntree x y\nroute a b c x y\n", stranded(12, "b", "y")),
     ("tree b c\nlink a a\n", "line 8: a can't be linked to itself"),
   )
-  with_tool(() => {
-    expect run_command(command, input: samples.triangle + trees)
-      == CommandResult { exit_code: 2, stderr: "gridlock: {problem}\n" }
-  })
+  expect_refusal(samples.triangle + trees, problem)
 }
 
 test "plan prints the tool's own tree, and exits with 0 though there's a cycle" with scenarios {
@@ -524,7 +523,7 @@ test "plan numbers on from tree to tree, in the order of the link lines" with sc
 
 test "plan prints nothing if there are no lanes" with scenarios {
   with_tool(() => {
-    input = "link a b\nlink b c\nlink c a\ntree c a\nroute a b c\nroute b c a\n"
+    input = "{triangle_links}tree c a\nroute a b c\nroute b c a\n"
     expect run_command("plan -", input: input) == CommandResult {}
     expect run_command("plan chain") == CommandResult {}
   })
@@ -539,7 +538,6 @@ test "a mark that's joined to a comment is part of it" with scenarios {
 }
 
 test "every command refuses a bad mark, or a tree line on a marked link" with scenarios {
-  command = each("check -", "plan -", "run -", "run - --no-escape")
   (input, problem) = each<(Text, Str)>(
     (
       samples.triangle.replace("link c a", "nolane c a\nlink c a"),
@@ -550,14 +548,11 @@ test "every command refuses a bad mark, or a tree line on a marked link" with sc
       "line 9: the link between c and a is in a tree, so it can't be marked",
     ),
     (
-      "link a b\nlink b c\nlink c a\nnolane a b\nroute a b c\ntree b a\n",
+      "{triangle_links}nolane a b\nroute a b c\ntree b a\n",
       "line 6: the link between b and a is marked, so it can't be in a tree",
     ),
   )
-  with_tool(() => {
-    expect run_command(command, input: input)
-      == CommandResult { exit_code: 2, stderr: "gridlock: {problem}\n" }
-  })
+  expect_refusal(input, problem)
 }
 
 test "a mark leaves routes that are free of cycles as they are" with scenarios {
@@ -576,7 +571,7 @@ test "a mark leaves routes that are free of cycles as they are" with scenarios {
       Detours: none
 
       """
-    input = "link a b\nlink b c\nlink c a\nnolane a b\nroute a b c\nroute b c a\n"
+    input = "{triangle_links}nolane a b\nroute a b c\nroute b c a\n"
     expect run_command("check -", input: input) == CommandResult { stdout }
   })
 }
@@ -650,8 +645,8 @@ test "the tool's own trees keep off marked links" with scenarios {
       escape 14 r q
 
       """
-    input = "link a b\nlink b c\nlink c a\nlink p q\nlink q r\nlink r p\nnolane a b\nnolane p r\n"
-      + "route a b c\nroute b c a\nroute c a b\nroute p q r\nroute q r p\nroute r p q\n"
+    input = "{triangle_links}link p q\nlink q r\nlink r p\nnolane a b\nnolane p r\n"
+      + "{triangle_routes}route p q r\nroute q r p\nroute r p q\n"
     expect run_command("plan -", input: input) == CommandResult { stdout: two_trees }
   })
 }
@@ -783,7 +778,6 @@ test "a way round leaves out a spare link that branches off it" with scenarios {
 }
 
 test "every command refuses marks that leave a message no way to escape" with scenarios {
-  command = each("check -", "plan -", "run -", "run - --no-escape")
   (marks, problem) = each<(Str, Text)>(
     ("nolane a b\nnolane a c\n", cut_off(5, "c->a")),
     ("link c x\nnolane x c\nroute a b c x\n", cut_off(9, "c->x")),
@@ -794,16 +788,13 @@ test "every command refuses marks that leave a message no way to escape" with sc
     ),
     ("nolane a b\nnolane a c\nlink a a\n", "line 9: a can't be linked to itself"),
   )
-  with_tool(() => {
-    expect run_command(command, input: samples.triangle + marks)
-      == CommandResult { exit_code: 2, stderr: "gridlock: {problem}\n" }
-  })
+  expect_refusal(samples.triangle + marks, problem)
 }
 
 test "a marked last hop with no way round is refused, unless the route ends before it"
     with scenarios {
   with_tool(() => {
-    rest = "link a b\nlink b c\nlink c a\nlink c log\nnolane c log\nroute b c a\nroute c a b\n"
+    rest = "{triangle_links}link c log\nnolane c log\nroute b c a\nroute c a b\n"
     expect run_command("check -", input: rest + "route a b c log\n")
       == CommandResult { exit_code: 2, stderr: "gridlock: {cut_off(8, "c->log")}\n" }
 

@@ -1,4 +1,4 @@
-import ./samples
+import ./samples { plan_of }
 
 // The messages in each buffer, oldest first.
 type State = List<List<Message>>
@@ -31,7 +31,7 @@ fn after_one_move(plan: Plan, state: State, may_escape: Bool) -> List<State> {
 
 // Visits every state that endless traffic can reach, in any order of events.
 fn can_freeze(text: Str, may_escape: Bool) -> Bool {
-  plan = Plan(network.parse(text))
+  plan = plan_of(text)
   var todo: List<State> = [plan.buffers().map(_ => List<Message>())], seen = Set<State>()
   while todo.pop() is some(state) {
     var next_states = after_one_move(plan, state, may_escape)
@@ -65,9 +65,8 @@ test "small cyclic networks can freeze without their lanes, and in no way with t
 }
 
 test "routes that are free of cycles can't freeze, though they have no lanes" {
-  open_ring = samples.triangle.replace("route c a b", "route c a")
-  expect Plan(network.parse(open_ring)).escapes.lanes.is_empty()
-  expect not can_freeze(open_ring, may_escape: true)
+  expect plan_of(samples.open_triangle).escapes.lanes.is_empty()
+  expect not can_freeze(samples.open_triangle, may_escape: true)
 }
 
 // Follows every choice that a route's message has, checks that each ends at its destination, and
@@ -100,7 +99,7 @@ test "every choice leads to the destination, and waits with no escape make no cy
     samples.random_file_with_trees(seed, 16),
     samples.random_file_with_marks(seed, 16),
   )
-  plan = Plan(network.parse(file))
+  plan = plan_of(file)
   var waits = List<(Int, Int)>()
   for route in 0..plan.network.routes.size { waits.append(forced_waits(plan, route)) }
 

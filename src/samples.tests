@@ -2,13 +2,21 @@
 import graph { UnionFind }
 import random
 import ./network { Network, Node }
+import ./plan { Plan }
+
+pub fn plan_of(file: Str) -> Plan { Plan(network.parse(file)) }
+
+pub const triangle_links: Str = "link a b\nlink b c\nlink c a\n"
+pub const triangle_routes: Str = "route a b c\nroute b c a\nroute c a b\n"
 
 // Three nodes, each of which sends the long way round to the one before it.
-pub const triangle: Str = "link a b\nlink b c\nlink c a\nroute a b c\nroute b c a\nroute c a b\n"
+pub const triangle: Text = triangle_links + triangle_routes
 
-// The same, and a route that its gridlock doesn't block.
-pub const bypassed_triangle: Str =
-  "link a b\nlink b c\nlink c a\nroute a b c\nroute b c a\nroute c a b\nroute b a\n"
+// The same, but for the one wait that would close its cycle.
+pub const open_triangle: Text = triangle_links + "route a b c\nroute b c a\nroute c a\n"
+
+// The triangle, and a route that its gridlock doesn't block.
+pub const bypassed_triangle: Text = triangle + "route b a\n"
 
 // A ring in which every node sends `reach` hops clockwise.
 pub fn ring(size: Int, reach: Size) -> Text {
@@ -147,29 +155,4 @@ pub fn stranded(line: Int, node: Str, destination: Str) -> Text {
 pub fn cut_off(line: Int, hop: Str) -> Text {
   "line {line}: this dangerous route is forwarded over the marked link {hop}, "
     + "and no unmarked links lead round it"
-}
-
-// A plain version of the dependency graph: whether a route takes these two channels in a row.
-pub fn waits_directly(network: Network, held: Int, wanted: Int) -> Bool {
-  for route in network.routes {
-    for i in 1..route.hops.size {
-      if route.hops[i - 1] == held and route.hops[i] == wanted { return true }
-    }
-  }
-
-  false
-}
-
-// Item [a][b] is whether a chain of one or more waits leads from channel a to channel b.
-pub fn wait_chains(network: Network) -> List<List<Bool>> {
-  size = network.channels.size
-  var chains = List.filled_by(size, a => List.filled_by(size, b => waits_directly(network, a, b)))
-  for via in 0..size {
-    for a in 0..size {
-      if not chains[a][via] { continue }
-      for b in 0..size { chains[a][b] = chains[a][b] or chains[via][b] }
-    }
-  }
-
-  chains
 }

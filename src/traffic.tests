@@ -1,4 +1,4 @@
-import ./samples
+import ./samples { plan_of }
 
 fn expect_clean_run(plan: Plan, messages_per_route: Int, threads: ThreadCount) {
   load = Load { messages_per_route }
@@ -18,17 +18,17 @@ test "any network delivers everything once, on any number of threads" (seed: u32
 }
 
 test "so does one with any trees that are accepted" (seed: u32, threads: u8) {
-  plan = Plan(network.parse(samples.random_file_with_trees(seed, 10)))
+  plan = plan_of(samples.random_file_with_trees(seed, 10))
   expect_clean_run(plan, 5, 1 + Int(threads) % 10)
 }
 
 test "so does one whose trees have to go round marked links" (seed: u32, threads: u8) {
-  plan = Plan(network.parse(samples.random_file_with_marks(seed, 10)))
+  plan = plan_of(samples.random_file_with_marks(seed, 10))
   expect_clean_run(plan, 5, 1 + Int(threads) % 10)
 }
 
 test "everything is delivered once, however the threads interleave" {
-  plan = Plan(network.parse(samples.ring(4, 3) + "link x n0 2\nroute x n0 n1\n"))
+  plan = plan_of(samples.ring(4, 3) + "link x n0 2\nroute x n0 n1\n")
   threads = each(2, 5)
   simulate(only: [], () => expect_clean_run(plan, 3, threads))
 }
@@ -42,7 +42,7 @@ test "random networks deliver everything once, however the threads interleave" (
 }
 
 test "without its lanes a ring freezes, and only the ring is blamed" {
-  plan = Plan(network.parse("link x a\n" + samples.triangle + "route x a b\n"))
+  plan = plan_of("link x a\n" + samples.triangle + "route x a b\n")
   load = Load { messages_per_route: 1000, may_escape: false }
   simulate(only: [], () => {
     outcome = run(plan, load, max_threads)
@@ -66,7 +66,7 @@ test "without lanes, a run only freezes in a cycle that was reported" (seed: u32
 }
 
 test "a run that freezes anywhere ends, with only blocked messages left" (seed: u32, threads: u8) {
-  plan = Plan(network.parse(samples.random_file(seed, 6) + samples.random_trap(seed)))
+  plan = plan_of(samples.random_file(seed, 6) + samples.random_trap(seed))
   load = Load { messages_per_route: Int.max_value(), may_escape: false }
   outcome = run(plan, load, 1 + Int(threads) % 12)
   expect outcome.ending(plan, load) == :frozen
@@ -82,7 +82,7 @@ test "a run that freezes anywhere ends, with only blocked messages left" (seed: 
 test "a crowded circle that can't freeze delivers its whole load without lanes" {
   // One buffer has room for every message, while the other two keep filling up. The load is
   // enough for several looks.
-  plan = Plan(network.parse(samples.triangle.replace("link c a", "link c a 2000")))
+  plan = plan_of(samples.triangle.replace("link c a", "link c a 2000"))
   load = Load { messages_per_route: 500, may_escape: false }
   threads = each(1, 3)
   simulate(only: [], () => {
@@ -93,7 +93,7 @@ test "a crowded circle that can't freeze delivers its whole load without lanes" 
 }
 
 test "a run that loses, repeats or never sends a message is faulty" {
-  plan = Plan(network.parse(samples.triangle))
+  plan = plan_of(samples.triangle)
   load = Load { messages_per_route: 1 }
   (accepted, delivered, strays) = each((3, 2, 0), (3, 3, 1), (2, 2, 0))
   outcome = Outcome { ..run(plan, load, 1), audit: Audit { accepted, delivered, strays } }
@@ -101,14 +101,14 @@ test "a run that loses, repeats or never sends a message is faulty" {
 }
 
 test "a run that freezes in spite of its lanes is faulty" {
-  plan = Plan(network.parse(samples.triangle))
+  plan = plan_of(samples.triangle)
   outcome = run(plan, Load { messages_per_route: 5, may_escape: false }, 1)
   expect outcome.ending(plan, Load { messages_per_route: 5, may_escape: false }) == :frozen
   expect outcome.ending(plan, Load { messages_per_route: 5, may_escape: true }) == :faulty
 }
 
 test "a run that leaves extra messages in the buffers is faulty" {
-  plan = Plan(network.parse(samples.triangle))
+  plan = plan_of(samples.triangle)
   outcome = Outcome {
     ..run(plan, Load { messages_per_route: 5, may_escape: false }, 1),
     audit: Audit { accepted: 6, delivered: 3, strays: 0 },
