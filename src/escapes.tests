@@ -3,12 +3,12 @@ import ./dependencies { Dependencies }
 import ./plain
 import ./samples
 
-fn escapes_for(sample: Network) -> Escapes {
+pub fn escapes_for(sample: Network) -> Escapes {
   graph = Dependencies(sample)
   Escapes(sample, sample.routes.map(route => graph.is_dangerous(route)))
 }
 
-fn lane_names(text: Str) -> List<Text> {
+pub fn lane_names(text: Str) -> List<Text> {
   sample = network.parse(text)
   escapes_for(sample).lanes.map(lane => sample.hop_name(lane.from, lane.to)).sorted()
 }
@@ -27,23 +27,6 @@ test "the file's trees get only the lanes that a message could use" {
   expect lane_names(samples.triangle + spurs + "tree y b\ntree b a\ntree b c\n")
     == ["a->b", "b->a", "b->c", "c->b"]
   expect lane_names(samples.triangle.replace("route c a b", "tree c a")).is_empty()
-}
-
-test "a mark changes nothing on a link that forwards no dangerous route" {
-  spurs = "link x a\nlink c y\nroute x a b c\nroute b c y\n"
-  expect lane_names(samples.triangle + spurs + "nolane a x\nnolane c y\n")
-    == lane_names(samples.triangle + spurs)
-}
-
-test "other links are left alone while the dangerous ones hold together" {
-  hub = "link h a\nlink h b\nlink h c\n"
-  expect lane_names(samples.triangle + hub + "nolane a b\n") == ["a->c", "b->c", "c->a", "c->b"]
-}
-
-test "two groups only share a tree if a way round passes from one to the other" {
-  both = samples.triangle + samples.ring(3, 2) + "nolane a b\nnolane a c\nlink a n0\n"
-  expect escapes_for(network.parse(both + "link a x\nlink x b\n")).forest.roots.size == 2
-  expect escapes_for(network.parse(both + "link n1 b\n")).forest.roots.size == 1
 }
 
 test "the worst detour in a ring goes all the way back round" {

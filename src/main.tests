@@ -1,11 +1,11 @@
 // These tests run the real main on a simulated machine.
 import server/scenarios { CommandResult, run_command, write_file }
 import ./plain
-import ./samples { cut_off, stranded, triangle_links, triangle_routes }
+import ./samples { stranded, triangle_links, triangle_routes }
 
 const chain: Str = "link a b\nlink b c 2 # wide\nroute a b c\nroute c b\n"
 
-fn with_tool(scene: fn()) {
+pub fn with_tool(scene: fn()) {
   scenarios.run(
     main,
     autostart: false,
@@ -15,7 +15,7 @@ fn with_tool(scene: fn()) {
 }
 
 // Every command refuses this input in these words, whether it's in a file or on standard input.
-fn expect_refusal(input: Str, problem: Str) {
+pub fn expect_refusal(input: Str, problem: Str) {
   command = each("check", "plan", "run", "run --no-escape")
   with_tool(() => {
     write_file("bad.net", input)
@@ -526,280 +526,6 @@ test "plan prints nothing if there are no lanes" with scenarios {
     input = "{triangle_links}tree c a\nroute a b c\nroute b c a\n"
     expect run_command("plan -", input: input) == CommandResult {}
     expect run_command("plan chain") == CommandResult {}
-  })
-}
-
-test "a mark that's joined to a comment is part of it" with scenarios {
-  with_tool(() => {
-    unmarked = run_command("plan triangle")
-    expect unmarked.exit_code == 0 and unmarked.stdout.contains("lane a c down 2 2\n")
-    expect run_command("plan -", input: samples.triangle + "# endnolane c a\n") == unmarked
-  })
-}
-
-test "every command refuses a bad mark, or a tree line on a marked link" with scenarios {
-  (input, problem) = each<(Text, Str)>(
-    (
-      samples.triangle.replace("link c a", "nolane c a\nlink c a"),
-      "line 3: no link above this line joins c and a",
-    ),
-    (
-      samples.triangle + "tree a b\ntree a c\nnolane c a\n",
-      "line 9: the link between c and a is in a tree, so it can't be marked",
-    ),
-    (
-      "{triangle_links}nolane a b\nroute a b c\ntree b a\n",
-      "line 6: the link between b and a is marked, so it can't be in a tree",
-    ),
-  )
-  expect_refusal(input, problem)
-}
-
-test "a mark leaves routes that are free of cycles as they are" with scenarios {
-  with_tool(() => {
-    stdout = """
-      Network: 3 nodes, 6 buffers with 6 slots, 2 routes
-
-      Dependencies: 2
-        a->b  waits on  b->c  (route on line 5)
-        b->c  waits on  c->a  (route on line 6)
-
-      Dangerous cycles: none
-
-      Escape lanes: none needed
-
-      Detours: none
-
-      """
-    input = "{triangle_links}nolane a b\nroute a b c\nroute b c a\n"
-    expect run_command("check -", input: input) == CommandResult { stdout }
-  })
-}
-
-test "a file may have both trees and marks, on different links" with scenarios {
-  with_tool(() => {
-    stdout = """
-      tree a b
-      tree b c
-      node a 0
-      node b 1
-      node c 2
-      lane a b down 1 2
-      lane b c down 2 2
-      lane b a up
-      lane c b up
-      escape 4 a c
-      escape 5 b a
-      escape 6 c b
-
-      """
-    input = samples.triangle + "tree a b\nnolane a c\ntree b c\n"
-    expect run_command("plan -", input: input) == CommandResult { stdout }
-  })
-}
-
-test "the tool's own trees keep off marked links" with scenarios {
-  with_tool(() => {
-    one_tree = """
-      tree b a
-      tree b c
-      node b 0
-      node a 1
-      node c 2
-      lane b a down 1 1
-      lane b c down 2 2
-      lane a b up
-      lane c b up
-      escape 4 a c
-      escape 5 b a
-      escape 6 c b
-
-      """
-    expect run_command("plan -", input: samples.triangle + "nolane c a\n")
-      == CommandResult { stdout: one_tree }
-
-    two_trees = """
-      tree c a
-      tree c b
-      tree q p
-      tree q r
-      node c 0
-      node a 1
-      node b 2
-      node q 3
-      node p 4
-      node r 5
-      lane c a down 1 1
-      lane c b down 2 2
-      lane a c up
-      lane b c up
-      lane q p down 4 4
-      lane q r down 5 5
-      lane p q up
-      lane r q up
-      escape 9 a c
-      escape 10 b a
-      escape 11 c b
-      escape 12 p r
-      escape 13 q p
-      escape 14 r q
-
-      """
-    input = "{triangle_links}link p q\nlink q r\nlink r p\nnolane a b\nnolane p r\n"
-      + "{triangle_routes}route p q r\nroute q r p\nroute r p q\n"
-    expect run_command("plan -", input: input) == CommandResult { stdout: two_trees }
-  })
-}
-
-test "a marked link keeps its buffers and routes, and the tree is rooted opposite" with scenarios {
-  with_tool(() => {
-    file = """
-      link a b 2
-      link b c
-      link c d
-      link d e
-      link e a
-      nolane b a   # another team owns this link
-      route a b c
-      route b c d
-      route c d e
-      route d e a
-      route e a b
-      nolane a b
-
-      """
-    stdout = """
-      Network: 5 nodes, 10 buffers with 12 slots, 5 routes
-
-      Dependencies: 5
-        a->b  waits on  b->c  (route on line 7)   in a cycle
-        b->c  waits on  c->d  (route on line 8)   in a cycle
-        c->d  waits on  d->e  (route on line 9)   in a cycle
-        d->e  waits on  e->a  (route on line 10)  in a cycle
-        e->a  waits on  a->b  (route on line 11)  in a cycle
-
-      Dangerous cycles: in 1 group of buffers
-        A cycle of 5, among 5 that wait on each other:
-          a->b  waits on  b->c  (route on line 7)
-          b->c  waits on  c->d  (route on line 8)
-          c->d  waits on  d->e  (route on line 9)
-          d->e  waits on  e->a  (route on line 10)
-          e->a  waits on  a->b  (route on line 11)
-
-      Escape lanes: 8, on 1 spanning tree, for 5 of 5 routes
-        b->c  up
-        c->d  up
-        d->e  down
-        e->a  down
-        a->e  up
-        e->d  up
-        c->b  down
-        d->c  down
-        Added space: 8 slots (+66.7%)
-
-      Detours: at 1 of 5 points where a message can escape
-        The worst adds 3 hops to the route on line 11:
-          route   a b
-          escape  a e d c b
-
-      """
-    write_file("five.net", file)
-    expect run_command("check five.net") == CommandResult { exit_code: 1, stdout }
-
-    drained = run_command("run five.net --messages 20 --all")
-    expect drained.exit_code == 0 and drained.stdout.contains("(escape)")
-    expect ["a->b", "b->a"].all(hop => not drained.stdout.contains("{hop} (escape)"))
-  })
-}
-
-test "where marks cut the dangerous links apart, the tree goes round by others" with scenarios {
-  with_tool(() => {
-    input = samples.triangle
-      + "link a x\nlink x y\nlink y b\nlink y far\nlink far farther\nnolane a b\nnolane a c\n"
-    stdout = """
-      tree y b
-      tree b c
-      tree y x
-      tree x a
-      node y 0
-      node b 1
-      node c 2
-      node x 3
-      node a 4
-      lane y b down 1 2
-      lane y x down 3 4
-      lane b c down 2 2
-      lane b y up
-      lane c b up
-      lane x a down 4 4
-      lane x y up
-      lane a x up
-      escape 4 a c
-      escape 5 b a
-      escape 6 c b
-
-      """
-    expect run_command("plan -", input: input) == CommandResult { stdout }
-
-    drained = run_command("run - --messages 20 --all", input: input)
-    expect drained.exit_code == 0 and drained.stdout.contains("x->y (escape)")
-  })
-}
-
-test "a way round leaves out a spare link that branches off it" with scenarios {
-  with_tool(() => {
-    input =
-      samples.triangle + "link a x\nlink x y\nlink y c\nlink x spare\nnolane b a\nnolane c a\n"
-    stdout = """
-      tree y c
-      tree c b
-      tree y x
-      tree x a
-      node y 0
-      node c 1
-      node b 2
-      node x 3
-      node a 4
-      lane y c down 1 2
-      lane y x down 3 4
-      lane c b down 2 2
-      lane c y up
-      lane b c up
-      lane x a down 4 4
-      lane x y up
-      lane a x up
-      escape 4 a c
-      escape 5 b a
-      escape 6 c b
-
-      """
-    expect run_command("plan -", input: input) == CommandResult { stdout }
-  })
-}
-
-test "every command refuses marks that leave a message no way to escape" with scenarios {
-  (marks, problem) = each<(Str, Text)>(
-    ("nolane a b\nnolane a c\n", cut_off(5, "c->a")),
-    ("link c x\nnolane x c\nroute a b c x\n", cut_off(9, "c->x")),
-    ("link a x\nlink x b\nnolane a b\nnolane a c\nnolane b x\n", cut_off(5, "c->a")),
-    (
-      "link a x\nlink x b\nlink c y\nnolane a b\nnolane a c\nnolane c y\nroute a b c y\n",
-      cut_off(13, "c->y"),
-    ),
-    ("nolane a b\nnolane a c\nlink a a\n", "line 9: a can't be linked to itself"),
-  )
-  expect_refusal(samples.triangle + marks, problem)
-}
-
-test "a marked last hop with no way round is refused, unless the route ends before it"
-    with scenarios {
-  with_tool(() => {
-    rest = "{triangle_links}link c log\nnolane c log\nroute b c a\nroute c a b\n"
-    expect run_command("check -", input: rest + "route a b c log\n")
-      == CommandResult { exit_code: 2, stderr: "gridlock: {cut_off(8, "c->log")}\n" }
-
-    shortened = run_command("check -", input: rest + "route a b c\n")
-    expect shortened.exit_code == 1 and shortened.stdout.contains("for 3 of 3 routes\n")
   })
 }
 
