@@ -25,7 +25,7 @@ pub fn expect_refusal(input: Str, problem: Str) {
   })
 }
 
-const triangle_report: Str = """
+pub const triangle_report: Str = """
   Network: 3 nodes, 6 buffers with 6 slots, 3 routes
 
   Dependencies: 3
@@ -61,7 +61,7 @@ const triangle_gridlock: Str = """
 
   """
 
-const chain_report: Str = """
+pub const chain_report: Str = """
   Network: 3 nodes, 4 buffers with 6 slots, 2 routes
 
   Dependencies: 1
@@ -180,90 +180,6 @@ test "every command refuses a bad capacity, a bad route or a file with no routes
     ("link a b\ntree a b\n# route a b\n", "there are no routes"),
   )
   expect_refusal(input, problem)
-}
-
-test "any line may begin with a byte-order mark, and a name's case matters" with scenarios {
-  with_tool(() => {
-    input = "\u{feff}link a A 4294967295\n\u{feff}link A b\nroute a A b\n"
-    stdout = """
-      Network: 3 nodes, 4 buffers with 8,589,934,592 slots, 1 route
-
-      Dependencies: 1
-        a->A  waits on  A->b  (route on line 3)
-
-      Dangerous cycles: none
-
-      Escape lanes: none needed
-
-      Detours: none
-
-      """
-    expect run_command("check -", input: input) == CommandResult { stdout }
-  })
-}
-
-const stray_return: Str = "a carriage return has more text after it. End each line with a line feed"
-
-test "a carriage return can't hide part of a file" with scenarios {
-  (input, problem) = each(
-    (
-      "{triangle_links}route a b c\n# the rest\rroute b c a\rroute c a b\n",
-      "line 5: {stray_return}",
-    ),
-    ("link a b\rlink b c\rroute a b c\r", "line 1: {stray_return}"),
-    ("link a b\nlink b c\nroute a b\rc\n", "line 3: {stray_return}"),
-    ("link a b\nlink b b\n# later\rroute a b\n", "line 2: b can't be linked to itself"),
-  )
-  expect_refusal(input, problem)
-}
-
-test "carriage returns at the end of a line are ignored" with scenarios {
-  with_tool(() => {
-    ring = "# a ring\r\nlink a b\r\nlink b c\r\nlink c a\r\n\r\n"
-      + "route a b c # first\r\nroute b c a\r\nroute c a b\r\n"
-    ring_report = triangle_report
-      .replace("line 6", "line 8")
-      .replace("line 5", "line 7")
-      .replace("line 4", "line 6")
-    expect run_command("check -", input: ring)
-      == CommandResult { exit_code: 1, stdout: ring_report }
-    expect run_command("check -", input: "link a b\r\r\nlink b c 2 # wide\r \t\nroute a b c\r")
-      == CommandResult { stdout: chain_report.replace("2 routes", "1 route") }
-  })
-}
-
-const stray_break: Str =
-  "a line break in a comment has more text after it. End each line with a line feed"
-
-test "nor can another line break in a comment" with scenarios {
-  (input, problem) = each(
-    (
-      "{triangle_links}route a b c\n# the rest\u{2028}route b c a\u{2028}route c a b\n",
-      "line 5: {stray_break}",
-    ),
-    ("{samples.triangle}# theirs\u{85}nolane c a\n", "line 7: {stray_break}"),
-    (
-      "{triangle_links}route a b c # first\u{c} \troute b c a\nroute a z\n",
-      "line 4: {stray_break}",
-    ),
-    ("link a b\nlink b b # twice\u{2029}route a b\n", "line 2: {stray_break}"),
-    (
-      "{triangle_links}route a b c\n# the rest\u{b}route b c a\rroute c a b\n",
-      "line 5: {stray_return}",
-    ),
-    ("link a b\nlink b b\n# later\u{b}route a b\n", "line 2: b can't be linked to itself"),
-  )
-  expect_refusal(input, problem)
-}
-
-test "line breaks at the end of a comment are ignored" with scenarios {
-  with_tool(() => {
-    input = "# \u{c5}ngstr\u{f6}m\u{2026} and more\nlink a b # wide\u{2028} \u{2029}\t\r\n\u{c}\n"
-      + "link b c # page\u{c}\nroute a b c #\u{85}\u{b}"
-    stdout =
-      chain_report.replace("6 slots, 2 routes", "4 slots, 1 route").replace("line 3", "line 5")
-    expect run_command("check -", input: input) == CommandResult { stdout }
-  })
 }
 
 test "run reports the traffic and each buffer's use" with scenarios {
