@@ -1,8 +1,8 @@
 import server/scenarios { CommandResult, run_command, write_file }
 import ./main { with_tool }
 import ./plan { Message }
-import ./report
 import ./plain
+import ./report
 import ./samples { plan_of, triangle_links }
 
 test "plan prints the tool's own tree, and exits with 0 though there's a cycle" with scenarios {

@@ -60,7 +60,7 @@ test "the lanes are exactly those on the paths from routes that are in a cycle" 
 }
 
 // Shortcuts and leaps only grow long in deep trees, which those networks don't have.
-test "on long branches too, lanes and detours are those of a plain walk" (seed: u32) {
+test "on long branches, lanes and detours are those of a plain walk" (seed: u32) {
   var rng = random.new(seed), text = "link 0 1\n"
   rails = rng.between(2, 4)
   for node in 2..100 {

@@ -230,7 +230,7 @@ fn World.fingerprint(self, plan: Plan) -> Fingerprint {
 }
 
 // Tries every order of events, and returns whether any of them ends frozen.
-fn can_freeze(text: Str, load: Load) -> Bool {
+fn freezes_in_some_order(text: Str, load: Load) -> Bool {
   plan = plan_of(text)
   var todo: List<World> = [World(plan)], seen = Set<Fingerprint>(), has_frozen = false
   while todo.pop() is some(world) {
@@ -257,11 +257,11 @@ test "in no order of events does a small cyclic network lose a message, a wake-u
     ("link a b\nlink b c\nroute a b a b c", 2),
     ("link a b\nroute a b a\nroute b a b", 2),
   )
-  expect not can_freeze(text, Load { messages_per_route })
-  expect can_freeze(text, Load { messages_per_route, may_escape: false })
+  expect not freezes_in_some_order(text, Load { messages_per_route })
+  expect freezes_in_some_order(text, Load { messages_per_route, may_escape: false })
 }
 
-test "nor does one whose messages share a line or a wide buffer" {
+test "in no order of events is a message or a wake-up lost in a shared line or a wide buffer" {
   set_time_limit(120s)
   (text, messages_per_route) = each(
     ("link a h\nlink b h\nlink h c\nroute a h c\nroute b h c\nroute h c", 1),
@@ -269,7 +269,7 @@ test "nor does one whose messages share a line or a wide buffer" {
     ("link a b 2\nlink b c\nroute a b c\nroute b c", 3),
     ("link a b 2\nlink b c\nroute a b c\nroute a b", 3),
   )
-  expect not can_freeze(text, Load { messages_per_route })
+  expect not freezes_in_some_order(text, Load { messages_per_route })
 }
 
 // Runs to the end in a random order. Some nodes are far slower than others, so that lines build up.
@@ -300,7 +300,10 @@ test "random networks lose no message or wake-up, in random orders of events" (
   }
 }
 
-test "nor do they if their nodes stop sending at random times" (seed: u32, order: u32) {
+test "random networks lose no message or wake-up if their nodes stop sending at random times" (
+  seed: u32,
+  order: u32,
+) {
   plan = Plan(samples.random_network(seed, 10))
   load = Load { messages_per_route: 4, may_escape: false }
   run_at_random(plan, load, order, cut_chance: 0.1).expect_none_lost(plan, load)

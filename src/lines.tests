@@ -56,7 +56,7 @@ test "carriage returns at the end of a line are ignored" with scenarios {
 const stray_break: Str =
   "a line break in a comment has more text after it. End each line with a line feed"
 
-test "nor can another line break in a comment" with scenarios {
+test "a line break in a comment can't hide part of a file" with scenarios {
   (input, problem) = each(
     (
       "{triangle_links}route a b c\n# the rest\u{2028}route b c a\u{2028}route c a b\n",
@@ -99,7 +99,7 @@ test "text after a carriage return is refused, ahead of any other fault on its l
   expect refusal(line).starts_with("line 3: a carriage return")
 }
 
-test "text after a line break in a comment comes next, ahead of the line's other faults" {
+test "text after a comment's line break is refused, ahead of all but a carriage return's fault" {
   content = each("".bytes, "link d d".bytes, "nonsense".bytes, "link a \u{2028}".bytes, [0xff])
   expect refusal(concat([content, "#\u{c}x"])).starts_with("line 3: a line break")
   expect refusal(concat([content, "#\u{c}x\ry"])).starts_with("line 3: a carriage return")
@@ -216,7 +216,7 @@ table Piece           | text: Str {
   ends_like_a_break   | "\u{c5}\u{1028}"
 }
 
-test "so is a longer one" (pieces: List<Piece>) {
+test "a long comment is refused just if it has text after a line break" (pieces: List<Piece>) {
   expect_plain_verdict(pieces.map(piece => piece.text).join(""))
 }
 

@@ -290,7 +290,7 @@ test "a mark changes nothing on a link that forwards no dangerous route" {
     == lane_names(samples.triangle + spurs)
 }
 
-test "other links are left alone while the dangerous ones hold together" {
+test "a way round is only sought if marks cut the dangerous links apart" {
   hub = "link h a\nlink h b\nlink h c\n"
   expect lane_names(samples.triangle + hub + "nolane a b\n") == ["a->c", "b->c", "c->a", "c->b"]
 }

@@ -29,8 +29,9 @@ fn after_one_move(plan: Plan, state: State, may_escape: Bool) -> List<State> {
   states
 }
 
-// Visits every state that endless traffic can reach, in any order of events.
-fn can_freeze(text: Str, may_escape: Bool) -> Bool {
+// Visits every state that endless traffic can reach by the routing rule, in any order of moves, and
+// returns whether any of them is frozen.
+fn has_frozen_state(text: Str, may_escape: Bool) -> Bool {
   plan = plan_of(text)
   var todo: List<State> = [plan.buffers().map(_ => List<Message>())], seen = Set<State>()
   while todo.pop() is some(state) {
@@ -61,12 +62,12 @@ test "small cyclic networks can freeze without their lanes, and in no way with t
     samples.triangle + "link h a\nlink h b\ntree h a\ntree h b\ntree b c\n",
     samples.triangle + "link h a\nlink h b\nnolane a b\nnolane a c\n",
   )
-  expect can_freeze(text, may_escape: false) and not can_freeze(text, may_escape: true)
+  expect has_frozen_state(text, may_escape: false) and not has_frozen_state(text, may_escape: true)
 }
 
 test "routes that are free of cycles can't freeze, though they have no lanes" {
   expect plan_of(samples.open_triangle).escapes.lanes.is_empty()
-  expect not can_freeze(samples.open_triangle, may_escape: true)
+  expect not has_frozen_state(samples.open_triangle, may_escape: true)
 }
 
 // Follows every choice that a route's message has, checks that each ends at its destination, and

@@ -17,12 +17,18 @@ test "any network delivers everything once, on any number of threads" (seed: u32
   expect_clean_run(Plan(samples.random_network(seed, 10)), 5, 1 + Int(threads) % 10)
 }
 
-test "so does one with any trees that are accepted" (seed: u32, threads: u8) {
+test "a network delivers everything once with any trees that are accepted" (
+  seed: u32,
+  threads: u8,
+) {
   plan = plan_of(samples.random_file_with_trees(seed, 10))
   expect_clean_run(plan, 5, 1 + Int(threads) % 10)
 }
 
-test "so does one whose trees have to go round marked links" (seed: u32, threads: u8) {
+test "a network delivers everything once if its trees go round marked links" (
+  seed: u32,
+  threads: u8,
+) {
   plan = plan_of(samples.random_file_with_marks(seed, 10))
   expect_clean_run(plan, 5, 1 + Int(threads) % 10)
 }
