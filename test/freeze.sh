@@ -1,6 +1,7 @@
 #!/bin/sh
 # Without lanes, $PROGRAM has to report a freeze soon, however many messages are left to send.
 set -eu
+. "$(dirname "$0")/helpers.sh"
 failures=0
 
 # Whether the report accounts for every message, and has from $1 to $2 of them stuck.
@@ -54,11 +55,7 @@ trap_ring 5     7      300
 
 # A very long circle, beside a route that shares nothing with it. This takes about 2 s, so a look
 # whose time grew with the square of the circle would miss the limit.
-awk -v n=400000 'BEGIN {
-  for (i = 0; i < n; i++) print "link", i, (i + 1) % n
-  for (i = 0; i < n; i++) print "route", i, (i + 1) % n, (i + 2) % n
-  print "link x y"; print "route x y"
-}' > network
+{ long_ring 400000; echo 'link x y'; echo 'route x y'; } > network
 expect_gridlock "a long ring" 20 400000
 
 # A circle that's crowded but can't freeze, since one of its buffers has room for every message.

@@ -1,17 +1,14 @@
 #!/bin/sh
 # The time that $PROGRAM takes to check a network has to stay in proportion to the network's file.
 set -eu
-failures=0
+. "$(dirname "$0")/helpers.sh"
 
-# Each of these networks takes about a second. Work that grew with the square of its size would take
-# a minute or more. The limit is on CPU time, so that a busy machine doesn't trip it.
+# expect_quick_check NAME
+# Gives the file `network` this name, for any failure to show, and checks it within the limit.
 expect_quick_check() {
-  code=0
-  (ulimit -t 15 && exec "$PROGRAM" check network --all > out 2> err) || code=$?
-  [ "$code" = 1 ] && return
-  echo "$1: exit code $code, not 1. Was it out of time?"
-  cat err
-  failures=$((failures + 1))
+  mv network "$1"
+  expect_exit 1 check "$1" --all
+  rm "$1"
 }
 
 # A ladder, with a circle of routes round each square. Its tree leaves out most of the rungs.
@@ -56,5 +53,3 @@ draw 200000  2       4       0       # a deep tangle
 for rails in 2 3 5; do
   draw 200000 2 $((rails - 1)) "$rails"
 done
-
-[ "$failures" = 0 ]

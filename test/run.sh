@@ -1,39 +1,25 @@
 #!/bin/sh
 # Runs the built program, $PROGRAM, on real threads and on large networks.
 set -eu
-examples="$(dirname "$0")/../examples"
+. "$(dirname "$0")/helpers.sh"
 
-expect_exit() {
-  expected=$1
-  shift
-  code=0
-  timeout 120 "$PROGRAM" "$@" > out 2> err || code=$?
-  [ "$code" = "$expected" ] || { echo "$*: exit code $code, not $expected"; cat out err; exit 1; }
-}
+# Hundreds of threads on a few cores use much CPU time, so these runs keep the shell's own limit.
+cpu_seconds=$(ulimit -t)
 
-expect_line() {
-  grep -qE -- "$1" out || { echo "expected '$1' in:"; cat out; exit 1; }
-}
-
-expect_delivered() {
-  expect_line "^  delivered +$1\$"
-  expect_line '^Every message reached its destination exactly once'
-}
-
-expect_exit 1 check "$examples/ring.net"
-expect_exit 1 run "$examples/ring.net" --no-escape --messages 9223372036854775807
-expect_line '^GRIDLOCK: 4 messages are stuck'
-expect_exit 0 run "$examples/ring.net"
+expect_exit 1 check "$project/examples/ring.net"
+expect_exit 1 run "$project/examples/ring.net" --no-escape --messages 9223372036854775807
+expect_line out '^GRIDLOCK: 4 messages are stuck'
+expect_exit 0 run "$project/examples/ring.net"
 expect_delivered 100,000
 
-awk -v side=8 -f "$examples/grid.awk" > mesh
+awk -v side=8 -f "$project/examples/grid.awk" > mesh
 expect_exit 0 run mesh --messages 10
-expect_line '^Escape lanes: none needed'
+expect_line out '^Escape lanes: none needed'
 expect_delivered 40,320
 
-awk -v side=16 -v wrap=1 -f "$examples/grid.awk" > torus
+torus 16 > torus
 expect_exit 0 run torus --messages 1
-expect_line '256 nodes on 256 threads'
+expect_line out '256 nodes on 256 threads'
 expect_delivered 65,280
 expect_exit 1 run torus --no-escape --messages 1000000
 
@@ -61,12 +47,9 @@ for seed in $(seq 1 30); do
 done
 
 # One very long cycle, which makes a very deep tree.
-awk -v n=100000 'BEGIN {
-  for (i = 0; i < n; i++) print "link", i, (i + 1) % n
-  for (i = 0; i < n; i++) print "route", i, (i + 1) % n, (i + 2) % n
-}' > ring
+long_ring 100000 > ring
 expect_exit 0 run ring
-expect_line 'A cycle of 100,000'
+expect_line out 'A cycle of 100,000'
 expect_delivered 100,000
 
 # Thousands of senders wait for one buffer, which would take minutes if the hub polled them.

@@ -2,22 +2,8 @@
 # Runs $PROGRAM on chosen trees and marked links among 200,000 nodes, and takes its plans away and
 # brings them back.
 set -eu
-examples="$(dirname "$0")/../examples"
+. "$(dirname "$0")/helpers.sh"
 n=200000
-
-# Each command takes about a second, and work that grew with the square of the size would take a
-# minute or more. The limit is on CPU time, so that a busy machine doesn't trip it.
-expect_exit() {
-  expected=$1
-  shift
-  code=0
-  (ulimit -t 15 && exec "$PROGRAM" "$@" > out 2> err) || code=$?
-  [ "$code" = "$expected" ] || { echo "$*: exit code $code, not $expected"; cat err; exit 1; }
-}
-
-expect_line() {
-  grep -qE -- "$2" "$1" || { echo "expected '$2' in:"; head -n 40 "$1"; exit 1; }
-}
 
 # Adding the printed tree lines changes neither the report nor the plan.
 expect_round_trip() {
@@ -32,13 +18,10 @@ expect_round_trip() {
   cmp out plan
 }
 
-awk -v side=16 -v wrap=1 -f "$examples/grid.awk" > torus
+torus 16 > torus
 expect_round_trip torus
 
-awk -v n=$n 'BEGIN {
-  for (i = 0; i < n; i++) print "link", i, (i + 1) % n
-  for (i = 0; i < n; i++) print "route", i, (i + 1) % n, (i + 2) % n
-}' > ring
+long_ring $n > ring
 expect_round_trip ring
 
 # The ring as one path, rooted at its first node or its last, with its lines in several orders.
@@ -103,7 +86,7 @@ awk -v side=16 'function name(i,    x, y) {
 }
 BEGIN { for (i = 1; i < side * side; i++) print "tree", name(i - 1), name(i) }' | cat torus - > snake
 expect_exit 0 run snake --messages 1 --threads 4
-expect_line out '^  delivered +65,280$'
+expect_delivered 65,280
 
 # The last plan has no lane or tree edge on a link that this file marks.
 expect_off_marks() {
@@ -118,7 +101,7 @@ expect_round_trip marked
 expect_off_marks marked
 expect_line out '^node [78],[78] 0$'
 expect_exit 0 run marked --messages 1 --threads 4
-expect_line out '^  delivered +65,280$'
+expect_delivered 65,280
 
 # Every link of the ring is marked, so it's refused until there are other links.
 awk -v n=$n 'BEGIN { for (i = 0; i < n; i++) print "nolane", i, (i + 1) % n }' | cat ring - > gaps
