@@ -31,6 +31,20 @@ expect_delivered() {
   expect_line out '^Every message reached its destination exactly once'
 }
 
+# expect_round_trip FILE
+# Adding the printed tree lines changes neither the report nor the plan, which is left in `out`.
+expect_round_trip() {
+  expect_exit 1 check "$1" --all
+  mv out report
+  expect_exit 0 plan "$1"
+  mv out plan
+  grep '^tree ' plan | cat "$1" - > with_trees
+  expect_exit 1 check with_trees --all
+  cmp out report
+  expect_exit 0 plan with_trees
+  cmp out plan
+}
+
 # long_ring SIZE
 # Prints a ring in which each node sends two hops on, which makes one cycle of all its links.
 long_ring() {
