@@ -36,7 +36,7 @@ None.
 - A name is any word without `#` or control characters, and its case matters.
 - Lines are counted by their line feeds. A byte-order mark is dropped from the start of any line.
 - Spaces, tabs and carriage returns don't count as text after a carriage return or a comment's line
-  break. After the latter, nor do more of the five line breaks.
+  break. After the latter, nor do more of the five line breaks that README.md lists.
 - A comment may hold any other character, and needn't be UTF-8.
 - A link comes before the routes that use it. Two nodes have at most one link, a node has none to
   itself, and a capacity is from 1 to 4,294,967,295.
@@ -71,7 +71,7 @@ None.
 - Messages may arrive out of order, since one that escapes can pass or fall behind the rest.
 - A run that stops with full buffers in spite of its lanes fails its audit, or panics if a message
   could still have moved, since the fault would be this tool's and not the network's.
-- `check` always gives the same report for a file. A run's figures depend on timing.
+- `check` always gives the same report for a file.
 - The report counts only the trees that have a lane.
 - A group of buffers that wait on each other is shown with just one of its cycles. The list of
   dependencies marks every wait that's on any cycle.

@@ -302,9 +302,9 @@ A lane has one slot, and is added only if some message could use it. So n nodes 
 2(n - 1) slots, however many links and routes they have.
 
 A run ends when every thread is asleep with nothing to wake it, so gridlock is detected exactly and
-not by a timeout. Under `--no-escape`, the threads that are still at work also take turns to look for
-a circle of full buffers that has frozen. Once one is found, all routes soon stop sending, and the
-messages that were accepted go on until they're delivered or stuck. So the wait for a gridlock's
+not by a timeout. Under `--no-escape`, the threads that are still at work also take turns to look
+for a circle of full buffers that has frozen. Once one is found, all routes soon stop sending, and
+the messages that were accepted go on until they're delivered or stuck. So the wait for a gridlock's
 report doesn't depend on `--messages`.
 
 On four cores, a 32 by 32 torus with a million routes is checked in 1.3 s. Its 20 million hops
@@ -368,8 +368,8 @@ Two more are made when a run ends:
   Which cycle is shown, and the size of its group, are only tested.
 - Routes that are free of cycles get no lanes.
 
-**Lanes and routing** (src/plan.stet, src/escapes.stet, src/trees.stet), for the tool's trees and for
-any that are accepted
+**Lanes and routing** (src/plan.stet, src/escapes.stet, src/trees.stet), for the tool's trees and
+for any that are accepted
 - The lanes that are added are exactly those on the trees' paths from the nodes that forward a
   dangerous route to its destination. They follow the network's links, and add at most 2(n - 1)
   slots. Which links the tool's own trees take, and where they're rooted, are only tested.
